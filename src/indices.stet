@@ -1,0 +1,92 @@
+// Positions in a block's array of points, and the ways that one block's can map onto another's.
+
+pub type Axis = i | j | k
+
+// A position in a block. A block's first point is at (1, 1, 1), as in Plot3D and CGNS.
+pub data Index { i: Int, j: Int, k: Int }
+
+pub fn Index.along(self, axis: Axis) -> Int {
+  match axis {
+    :i => @i
+    :j => @j
+    :k => @k
+  }
+}
+
+pub fn Index.moved(self, axis: Axis, steps: Int) -> Index {
+  match axis {
+    :i => Index { ..self, i: @i + steps }
+    :j => Index { ..self, j: @j + steps }
+    :k => Index { ..self, k: @k + steps }
+  }
+}
+
+pub data Direction { axis: Axis, is_reversed: Bool }
+
+pub fn Direction.opposite(self) -> Direction { Direction { ..self, is_reversed: not @is_reversed } }
+
+pub fn Index.stepped(self, direction: Direction, steps: Int = 1) -> Index {
+  @moved(direction.axis, if direction.is_reversed { -steps } else { steps })
+}
+
+// The direction in which each of a block's axes runs on in the block that it joins.
+pub data Transform { i: Direction, j: Direction, k: Direction }
+  where i.axis != j.axis, j.axis != k.axis, i.axis != k.axis
+
+pub fn Transform.of_axis(self, axis: Axis) -> Direction {
+  match axis {
+    :i => @i
+    :j => @j
+    :k => @k
+  }
+}
+
+// Returns the direction that this transform turns into the forward direction of `axis`.
+fn Transform.source_of(self, axis: Axis) -> Direction {
+  source: Axis = if @i.axis == axis { :i } else if @j.axis == axis { :j } else { :k }
+  Direction { axis: source, is_reversed: @of_axis(source).is_reversed }
+}
+
+fn Transform.inverse(self) -> Transform {
+  Transform { i: @source_of(:i), j: @source_of(:j), k: @source_of(:k) }
+}
+
+const zero = Index { i: 0, j: 0, k: 0 }
+
+// Takes one block's indices to another's. `offset` is where (0, 0, 0) goes, so two mappings that
+// act alike are equal, whichever faces they were worked out from.
+pub type Mapping { pub readonly transform: Transform, offset: Index }
+
+pub Mapping is Equal
+
+// Returns the mapping with this transform that takes `from` to `to`.
+pub fn Mapping.new(transform: Transform, from: Index, to: Index) -> Mapping {
+  claim result.transform == transform
+  claim result.follow(from) == to
+
+  turned = Mapping { transform, offset: zero }.follow(from)
+  Mapping {
+    transform,
+    offset: Index { i: to.i - turned.i, j: to.j - turned.j, k: to.k - turned.k },
+  }
+}
+
+pub fn Mapping.follow(self, index: Index) -> Index {
+  @offset
+    .stepped(@transform.i, index.i)
+    .stepped(@transform.j, index.j)
+    .stepped(@transform.k, index.k)
+}
+
+pub fn Mapping.inverse(self) -> Mapping { Mapping.new(@transform.inverse(), @offset, zero) }
+
+pub proof fn inverse_undoes(mapping: Mapping, index: Index) {
+  claim mapping.inverse().follow(mapping.follow(index)) == index
+  claim mapping.follow(mapping.inverse().follow(index)) == index
+}
+
+// The transform means what a reader of the table takes it to mean.
+pub proof fn steps_follow_the_transform(mapping: Mapping, index: Index, axis: Axis, steps: Int) {
+  claim mapping.follow(index.moved(axis, steps))
+    == mapping.follow(index).stepped(mapping.transform.of_axis(axis), steps)
+}
