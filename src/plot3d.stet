@@ -1,0 +1,83 @@
+// Reads multi-block Plot3D text: the number of blocks, the three sizes of each block, and then each
+// block's coordinates. It's fed a line at a time, so that the text needn't be held in memory.
+import ./grid { Block, Grid }
+import ./indices { Index }
+import ./input { Invalid }
+
+pub type Reader {
+  line: Int = 0,
+  block_count: Int? = none,
+  sizes: List<Index> = [],
+  blocks: List<Block> = [],
+
+  // The numbers of the part that's being read, and how many it should have. The list only grows as
+  // they arrive, so a damaged header can't make it ask for memory.
+  numbers: List<Int> = [],
+  wanted: Int = 1,
+}
+
+pub fn Reader.new() -> Reader { Reader {} }
+
+pub fn Reader.add_line(edit self, line: [u8]) {
+  @line += 1
+  for word in input.without_comment(line).words() {
+    number = word.to_int()
+      else fail @invalid("{input.quoted(word)} isn't a whole number that fits in 64 bits")
+
+    if @is_complete() {
+      fail @invalid("there are more numbers than the blocks' sizes call for")
+    }
+
+    @numbers.push(number)
+    if @numbers.size == @wanted { @finish_part() }
+  }
+}
+
+pub fn Reader.finish(take self) -> Grid {
+  if @is_complete() { return Grid { blocks: @blocks } }
+  message = if @block_count is none {
+    "expected the number of blocks, but the file has no numbers"
+  } else if @block_count != @sizes.size {
+    "the file ends before block {@sizes.size + 1}'s three sizes"
+  } else {
+    "the file ends after {@numbers.size} of block {@blocks.size + 1}'s {@wanted} coordinates"
+  }
+
+  fail Invalid { line: none, message }
+}
+
+fn Reader.is_complete(self) -> Bool { @block_count == @blocks.size }
+
+fn Reader.invalid(self, message: Str) -> Invalid { Invalid { line: @line, message } }
+
+fn Reader.finish_part(edit self) {
+  numbers = replace(edit @numbers, [])
+  if @block_count is none {
+    if numbers[0] < 1 {
+      fail @invalid("a grid needs at least 1 block, not {numbers[0]}")
+    }
+
+    @block_count = numbers[0]
+  } else if @block_count != @sizes.size {
+    @add_size(Index { i: numbers[0], j: numbers[1], k: numbers[2] })
+  } else {
+    @blocks.push(Block { last: @sizes[@blocks.size], coordinates: numbers })
+  }
+
+  if @block_count != @sizes.size {
+    @wanted = 3
+  } else if @sizes.get(@blocks.size) is some(size) {
+    @wanted =
+      grid.coordinate_count(size) else panic("add_size refuses a size that can't be counted")
+  }
+}
+
+fn Reader.add_size(edit self, size: Index) {
+  described = "block {@sizes.size + 1} has {size.i} x {size.j} x {size.k} points"
+  if size.i < 2 or size.j < 2 or size.k < 2 {
+    fail @invalid("{described}, but needs at least 2 each way")
+  }
+
+  if grid.coordinate_count(size) is none { fail @invalid("{described}, which no file could hold") }
+  @sizes.push(size)
+}

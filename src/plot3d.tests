@@ -1,0 +1,53 @@
+import ./meshes { as_plot3d, at, box, point, read_grid }
+
+const cube = "1\n2 2 2\n0 1 0 1 0 1 0 1\n0 0 2 2 0 0 2 2\n0 0 0 0 -3 -3 -3 -3\n"
+
+fn refusal(text: [u8]) -> (Int?, Text) {
+  _ = read_grid(text) catch e { return (e.line, e.message) }
+  (none, "accepted")
+}
+
+test "i changes fastest, and every x comes before any y" {
+  mesh = read_grid(cube)
+  expect mesh.block(1).point(at(2, 1, 1)) == point(1, 0, 0)
+  expect mesh.block(1).point(at(1, 2, 1)) == point(0, 2, 0)
+  expect mesh.block(1).point(at(1, 1, 2)) == point(0, 0, -3)
+}
+
+test "line breaks and comments don't matter" {
+  expect read_grid(cube.replace("\n", " ")) == read_grid(cube)
+  expect read_grid("# a cube\n\n" + cube.replace(" ", "\t# 7\r\n")) == read_grid(cube)
+}
+
+test "blocks of different sizes read back" (x: Int) {
+  far = meshes.block(at(4, 2, 3), (i, j, k) => point(x, i, 10 * j + k))
+  mesh = read_grid(as_plot3d(Grid { blocks: [box(point(0, 0, 0), point(1, 2, 3)), far] }))
+  expect mesh.block(1).point(at(2, 3, 4)) == point(1, 2, 3)
+  expect mesh.block(2).point(at(3, 1, 2)) == point(x, 3, 12)
+}
+
+test "a number is never rounded" {
+  word = each("0.5", "1.0", "1e3", "x", "-", "1,", "9223372036854775808")
+  expect refusal("1\n2 2 2\n{word}") == (3, "\"{word}\" isn't a whole number that fits in 64 bits")
+}
+
+test "a header has to describe three-dimensional blocks" {
+  expect refusal("0") == (1, "a grid needs at least 1 block, not 0")
+  expect refusal("1\n5 1 5") == (2, "block 1 has 5 x 1 x 5 points, but needs at least 2 each way")
+  expect refusal("1\n-2 -2 2").0 == 2
+  expect refusal("2\n2 2 2\n4000000 4000000 4000000")
+    == (3, "block 2 has 4000000 x 4000000 x 4000000 points, which no file could hold")
+}
+
+test "a file has to hold just the numbers that its header calls for" {
+  expect refusal("").1 == "expected the number of blocks, but the file has no numbers"
+  expect refusal("9000000000000 2 2 2 2").1 == "the file ends before block 2's three sizes"
+  expect refusal("1 100000 100000 100000 7")
+    == (none, "the file ends after 1 of block 1's 3000000000000000 coordinates")
+  expect refusal(cube + "1") == (6, "there are more numbers than the blocks' sizes call for")
+}
+
+test "a file that lacks any of its numbers is refused" {
+  words = cube.words().list()
+  expect read_grid(words[..each(0..words.size)].join(" ")) fails Invalid { line: none, .. }
+}
