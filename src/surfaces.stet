@@ -1,0 +1,96 @@
+// The outside of a block: its six sides, their cell faces, and rectangles of those faces.
+import ./grid { Grid }
+import ./indices { Axis, Direction, Index }
+import ./quads { Quad }
+
+// A side's faces are in rows that run along `across`, and the rows are stacked along `up`.
+pub table Side | normal: Axis | across: Axis | up: Axis | is_max: Bool {
+  imin         | :i           | :j           | :k       | false
+  imax         | :i           | :j           | :k       | true
+  jmin         | :j           | :i           | :k       | false
+  jmax         | :j           | :i           | :k       | true
+  kmin         | :k           | :i           | :j       | false
+  kmax         | :k           | :i           | :j       | true
+}
+
+pub fn Side.outward(self) -> Direction { Direction { axis: @normal, is_reversed: not @is_max } }
+
+// One side of one block.
+pub data Surface { block: Int, side: Side }
+
+pub fn all(mesh: Grid) -> List<Surface> {
+  var surfaces = List<Surface>()
+  for block in 1..=mesh.blocks.size {
+    for side in Side.all { surfaces.push(Surface { block, side }) }
+  }
+
+  surfaces
+}
+
+pub fn Surface.whole(self, mesh: Grid) -> Patch {
+  first = Index { i: 1, j: 1, k: 1 }
+  last = mesh.block(@block).last
+  depth = last.along(@side.normal) - 1
+  if @side.is_max {
+    Patch { surface: self, low: first.moved(@side.normal, depth), high: last }
+  } else {
+    Patch { surface: self, low: first, high: last.moved(@side.normal, -depth) }
+  }
+}
+
+// An outer cell face. `low` is the corner that has the lowest indices.
+pub data Face { surface: Surface, low: Index }
+
+// The corners come in order around the edge.
+pub fn Face.corners(self) -> [Index; 4] {
+  side = @surface.side
+  next = @low.moved(side.across, 1)
+  [@low, next, next.moved(side.up, 1), @low.moved(side.up, 1)]
+}
+
+pub fn Face.quad(self, mesh: Grid) -> Quad {
+  block = mesh.block(@surface.block)
+  [a, b, c, d] = @corners()
+  Quad { corners: [block.point(a), block.point(b), block.point(c), block.point(d)] }
+}
+
+// The order of faces: by block, by side and then row by row.
+pub fn Face.comes_before(self, other: Face) -> Bool { @rank() < other.rank() }
+
+fn Face.rank(self) -> (Int, Int, Int, Int, Int) {
+  (@surface.block, Int(@surface.side), @low.k, @low.j, @low.i)
+}
+
+// The rectangle of faces between two points of a side.
+pub data Patch { surface: Surface, low: Index, high: Index }
+
+// Returns the patch that has these two points as opposite corners.
+pub fn Patch.between(surface: Surface, a: Index, b: Index) -> Patch {
+  low = Index { i: min(a.i, b.i), j: min(a.j, b.j), k: min(a.k, b.k) }
+  high = Index { i: max(a.i, b.i), j: max(a.j, b.j), k: max(a.k, b.k) }
+  Patch { surface, low, high }
+}
+
+pub fn Patch.width(self) -> Int { @extent(@surface.side.across) }
+pub fn Patch.height(self) -> Int { @extent(@surface.side.up) }
+pub fn Patch.face_count(self) -> Int { @width() * @height() }
+
+fn Patch.extent(self, axis: Axis) -> Int { @high.along(axis) - @low.along(axis) }
+
+// Columns and rows count from 0.
+pub fn Patch.index_at(self, column: Int, row: Int) -> Index {
+  @low.moved(@surface.side.across, column).moved(@surface.side.up, row)
+}
+
+pub fn Patch.face_at(self, column: Int, row: Int) -> Face {
+  Face { surface: @surface, low: @index_at(column, row) }
+}
+
+pub fn Patch.faces(self) -> List<Face> {
+  var faces = List<Face>()
+  for row in 0..@height() {
+    for column in 0..@width() { faces.push(@face_at(column, row)) }
+  }
+
+  faces
+}
