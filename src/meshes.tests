@@ -1,6 +1,6 @@
 // Grids for the tests to share.
 import ./grid { Block, Grid, Point }
-import ./indices { Index }
+import ./indices { Axis, Direction, Index, Transform }
 import ./plot3d
 
 pub fn at(i: Int, j: Int, k: Int) -> Index { Index { i, j, k } }
@@ -23,6 +23,49 @@ pub fn block(last: Index, position: fn(Int, Int, Int) -> Point) -> Block {
 pub fn box(low: Point, high: Point) -> Block {
   last = at(high.x - low.x + 1, high.y - low.y + 1, high.z - low.z + 1)
   block(last, (i, j, k) => point(low.x + i - 1, low.y + j - 1, low.z + k - 1))
+}
+
+// All 48 ways to swap and reverse a block's axes.
+pub fn all_transforms() -> List<Transform> {
+  directions =
+    Axis.all.flat_map(axis => [false, true].map(is_reversed => Direction { axis, is_reversed }))
+  var transforms = List<Transform>()
+  for i in directions {
+    for j in directions.filter(d => d.axis != i.axis) {
+      for k in directions.filter(d => d.axis != i.axis and d.axis != j.axis) {
+        transforms.push(Transform { i, j, k })
+      }
+    }
+  }
+
+  transforms
+}
+
+// The same points, indexed so that each axis runs in the direction of the original's that `turn`
+// gives for it.
+pub fn turned(original: Block, turn: Transform) -> Block {
+  size = original.last
+  block(
+    at(size.along(turn.i.axis), size.along(turn.j.axis), size.along(turn.k.axis)),
+    (i, j, k) => {
+      var index = at(0, 0, 0)
+      for (direction, n) in [(turn.i, i), (turn.j, j), (turn.k, k)] {
+        along = if direction.is_reversed { size.along(direction.axis) + 1 - n } else { n }
+        index = index.moved(direction.axis, along)
+      }
+
+      original.point(index)
+    },
+  )
+}
+
+// One cell with the same points as the unit cube at the origin, but whose face at x = 1 visits its
+// corners in another order.
+pub fn twisted_cube() -> Block {
+  block(
+    at(2, 2, 2),
+    (i, j, k) => point(i - 1, if i == 2 and k == 2 { 2 - j } else { j - 1 }, k - 1),
+  )
 }
 
 pub fn as_plot3d(mesh: Grid) -> Text {

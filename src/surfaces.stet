@@ -41,8 +41,17 @@ pub fn Surface.whole(self, mesh: Grid) -> Patch {
 // An outer cell face. `low` is the corner that has the lowest indices.
 pub data Face { surface: Surface, low: Index }
 
+pub spec fn Face.has_corner(self, index: Index) -> Bool {
+  side = @surface.side
+  index.along(side.normal) == @low.along(side.normal)
+    and 0 <= index.along(side.across) - @low.along(side.across) <= 1
+    and 0 <= index.along(side.up) - @low.along(side.up) <= 1
+}
+
 // The corners come in order around the edge.
 pub fn Face.corners(self) -> [Index; 4] {
+  claim every index: Index { result.has(index) == @has_corner(index) }
+
   side = @surface.side
   next = @low.moved(side.across, 1)
   [@low, next, next.moved(side.up, 1), @low.moved(side.up, 1)]
