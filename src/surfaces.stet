@@ -63,15 +63,13 @@ pub fn Face.quad(self, mesh: Grid) -> Quad {
   Quad { corners: [block.point(a), block.point(b), block.point(c), block.point(d)] }
 }
 
-// The order of faces: by block, by side and then row by row.
-pub fn Face.comes_before(self, other: Face) -> Bool { @rank() < other.rank() }
-
-fn Face.rank(self) -> (Int, Int, Int, Int, Int) {
-  (@surface.block, Int(@surface.side), @low.k, @low.j, @low.i)
-}
-
 // The rectangle of faces between two points of a side.
 pub data Patch { surface: Surface, low: Index, high: Index }
+  where low.i <= high.i, low.j <= high.j, low.k <= high.k
+
+pub spec fn Patch.has(self, index: Index) -> Bool {
+  @low.i <= index.i <= @high.i and @low.j <= index.j <= @high.j and @low.k <= index.k <= @high.k
+}
 
 // Returns the patch that has these two points as opposite corners.
 pub fn Patch.between(surface: Surface, a: Index, b: Index) -> Patch {

@@ -15,10 +15,10 @@ test "each side spans its block, at one end of one axis" {
   ]
 }
 
-test "a block's outer faces are all different, and come in order" {
+test "a block's outer faces are all different" {
   faces = all(brick()).flat_map(surface => surface.whole(brick()).faces())
   expect faces.size == 2 * (2 * 3 + 3 * 4 + 2 * 4)
-  for n in 1..faces.size { expect faces[n - 1].comes_before(faces[n]) }
+  expect Set.of(faces).size == faces.size
 }
 
 test "a face's corners go around its edge" {
