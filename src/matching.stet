@@ -41,7 +41,7 @@ pub fn link(mesh: Grid, face: Face, neighbor: Face) -> Mapping? {
   none
 }
 
-fn corners_agree(mesh: Grid, face: Face, donor: Int, mapping: Mapping) -> Bool {
+pub fn corners_agree(mesh: Grid, face: Face, donor: Int, mapping: Mapping) -> Bool {
   claim if result {
     every index: Index {
       if face.has_corner(index) {

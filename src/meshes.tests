@@ -68,6 +68,31 @@ pub fn twisted_cube() -> Block {
   )
 }
 
+// Stacks a flat drawing, which has a list of (x, y) for each j, into a block with `layers` points
+// along k.
+pub fn extruded(rows: [List<(Int, Int)>], layers: Int) -> Block {
+  block(at(rows[0].size, rows.size, layers), (i, j, k) => {
+    (x, y) = rows[j - 1][i - 1]
+    point(x, y, k)
+  })
+}
+
+// A ring around a diamond, whose imax meets its imin.
+pub fn o_grid() -> Block {
+  extruded([1, 2].map(r => [(r, 0), (0, -r), (-r, 0), (0, r), (r, 0)]), 3)
+}
+
+// A block that's wrapped around a diamond and its wake, so that jmin meets itself behind it.
+pub fn c_grid() -> Block {
+  extruded(
+    [
+      [(6, 0), (4, 0), (2, 0), (0, -1), (-2, 0), (0, 1), (2, 0), (4, 0), (6, 0)],
+      [(6, -4), (4, -4), (2, -4), (-2, -4), (-6, 0), (-2, 4), (2, 4), (4, 4), (6, 4)],
+    ],
+    3,
+  )
+}
+
 pub fn as_plot3d(mesh: Grid) -> Text {
   var text = "{mesh.blocks.size}\n"
   for part in mesh.blocks { text.add("{part.last.i} {part.last.j} {part.last.k}\n") }

@@ -1,0 +1,59 @@
+// Accounts for every outer face of a grid, in rectangular patches.
+import ./connections { Connection }
+import ./grid { Grid }
+import ./indices { Index, Mapping }
+import ./matching { Census }
+import ./surfaces { Face, Patch, Surface }
+import ./tiling
+import ./verdicts { Status }
+
+// A patch that isn't connected.
+pub data Finding { patch: Patch, status: Status }
+
+// Each connection is listed once, and accounts for the faces at both of its ends.
+pub data Survey { connections: List<Connection>, findings: List<Finding> }
+
+pub fn Survey.new(mesh: Grid) -> Survey {
+  census = Census(mesh)
+  var survey = Survey { connections: [], findings: [] }
+  for surface in surfaces.all(mesh) {
+    whole = surface.whole(mesh)
+    rows = List.filled_by(whole.height(), row => {
+      List.filled_by(whole.width(), column => entry_for(mesh, census, whole.face_at(column, row)))
+    })
+
+    for tile in tiling.gather(rows, whole.width()) {
+      low = whole.index_at(tile.left, tile.top)
+      patch = Patch { surface, low, high: whole.index_at(tile.right, tile.bottom) }
+      match rows[tile.top][tile.left] {
+        :near_end(donor, mapping) => survey.connections.push(Connection { patch, donor, mapping })
+        :far_end => {}
+        :unconnected(status) => survey.findings.push(Finding { patch, status })
+      }
+    }
+  }
+
+  survey
+}
+
+// Faces with equal entries are gathered together. Only a connection's near end is gathered, and its
+// far end is the image of that, because two ends gathered apart could be cut up differently.
+type Entry = near_end(donor: Surface, mapping: Mapping) | far_end | unconnected(Status)
+
+fn entry_for(mesh: Grid, census: Census, face: Face) -> Entry {
+  match verdicts.judge(mesh, census, face) {
+    :unconnected(status) => :unconnected(status)
+    :connected(neighbor, mapping) => {
+      is_near = rank(face, mapping) < rank(neighbor, mapping.inverse())
+      if is_near { :near_end(neighbor.surface, mapping) } else { :far_end }
+    }
+  }
+}
+
+// Where a side meets itself, the mapping counts before the position, so that a whole patch is at
+// the same end. The position only decides for a fold, whose mapping is its own inverse.
+fn rank(face: Face, mapping: Mapping) -> [Int; 8] {
+  image = mapping.follow(Index { i: 0, j: 0, k: 0 })
+  low = face.low
+  [face.surface.block, Int(face.surface.side), image.i, image.j, image.k, low.k, low.j, low.i]
+}
