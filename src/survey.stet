@@ -36,6 +36,8 @@ pub fn Survey.new(mesh: Grid) -> Survey {
   survey
 }
 
+pub fn Survey.has_faults(self) -> Bool { @findings.any(finding => finding.status is :faulty(_)) }
+
 // Faces with equal entries are gathered together. Only a connection's near end is gathered, and its
 // far end is the image of that, because two ends gathered apart could be cut up differently.
 type Entry = near_end(donor: Surface, mapping: Mapping) | far_end | unconnected(Status)

@@ -1,0 +1,100 @@
+// Writes a survey as text. Every line is a patch, a blank, or a comment that starts with #.
+import unicode
+import ./connections { Connection }
+import ./indices { Axis, Index }
+import ./surfaces { Patch, Surface }
+import ./survey { Finding, Survey }
+import ./verdicts { Status }
+
+pub fn text(found: Survey) -> Text {
+  var sections = List<Text>()
+  if not found.connections.is_empty() { sections.push(connection_table(found.connections)) }
+  if not found.findings.is_empty() { sections.push(finding_table(found.findings)) }
+  sections.push(summary(found))
+  sections.join("\n")
+}
+
+// Each connection has a row for the way there, and then one for the way back.
+fn connection_table(connections: [Connection]) -> Text {
+  var rows: List<List<Text>> = [headings("block side i j k faces donor side i j k transform")]
+  for connection in connections {
+    rows.push(connection_row(connection))
+    rows.push(connection_row(connection.reversed()))
+  }
+
+  unicode.format_table(rows, [])
+}
+
+// The donor's range starts at the image of the patch's first point, so it may run backward.
+fn connection_row(connection: Connection) -> List<Text> {
+  Connection { patch, donor, mapping } = connection
+  var row = patch_cells("connected", patch)
+  row.append(range_cells(donor, mapping.follow(patch.low), mapping.follow(patch.high)))
+  directions = Axis.all.map(axis => mapping.transform.of_axis(axis))
+  row.push(directions.map(to => "{if to.is_reversed { "-" } else { "+" }}{to.axis.name}").join(" "))
+  row
+}
+
+// The faults come last, where a terminal leaves them in sight.
+fn finding_table(findings: [Finding]) -> Text {
+  var rows: List<List<Text>> = [headings("block side i j k faces note")]
+  for finding in findings.sorted_by(finding => Int(kind_of(finding.status))) {
+    var row = patch_cells(kind_of(finding.status).word, finding.patch)
+    if note(finding.status) is some(words) { row.push(words) }
+    rows.push(row)
+  }
+
+  unicode.format_table(rows, [])
+}
+
+table Kind         | word: Str {
+  collapsed        | "collapsed"
+  unmatched        | "unmatched"
+  multiply_claimed | "multiply-claimed"
+}
+
+fn kind_of(status: Status) -> Kind {
+  match status {
+    :collapsed => :collapsed
+    :faulty(:unmatched | :twisted(_)) => :unmatched
+    :faulty(:crowded(_, _)) => :multiply_claimed
+  }
+}
+
+fn note(status: Status) -> Text? {
+  match status {
+    :collapsed | :faulty(:unmatched) => none
+    :faulty(:twisted(neighbor)) => "has the corners of {named(neighbor)}, but not its edges"
+    :faulty(:crowded(first, count)) =>
+      "meets {named(first)} and {(count - 1).with_noun("other", "others")}"
+  }
+}
+
+fn named(surface: Surface) -> Text { "block {surface.block} {surface.side.name}" }
+
+fn summary(found: Survey) -> Text {
+  connected = 2 * found.connections.sum(connection => connection.patch.face_count())
+  total = connected + found.findings.sum(finding => finding.patch.face_count())
+  var line = "# {total} outer faces: {connected} connected"
+  for kind in Kind.all {
+    of_kind = found.findings.filter(finding => kind_of(finding.status) == kind)
+    line.add(", {of_kind.sum(finding => finding.patch.face_count())} {kind.word}")
+  }
+
+  line + "\n"
+}
+
+fn headings(names: Str) -> List<Text> { "# {names}".words().map(name => "{name}") }
+
+fn patch_cells(kind: Str, patch: Patch) -> List<Text> {
+  var cells: List<Text> = [kind]
+  cells.append(range_cells(patch.surface, patch.low, patch.high))
+  cells.push("{patch.face_count()}")
+  cells
+}
+
+fn range_cells(surface: Surface, from: Index, to: Index) -> List<Text> {
+  var cells: List<Text> = ["{surface.block}", surface.side.name]
+  for axis in Axis.all { cells.push("{from.along(axis)}:{to.along(axis)}") }
+  cells
+}
