@@ -1,0 +1,55 @@
+import ./meshes { box, point }
+
+// It has 4 x 2 x 3 points.
+fn brick() -> Grid { Grid { blocks: [box(point(0, 0, 0), point(3, 1, 2))] } }
+
+// Draws jmin, a row at a time, with each label's name, a dot for none and ! for several.
+fn drawn(text: [u8]) -> Text {
+  labels = parse(text, brick())
+  faces = Surface { block: 1, side: :jmin }.whole(brick()).faces()
+  names = faces.map(face => match labels.of(face) {
+    :unlabeled => "."
+    :one(label) => label.name
+    :several(_, _) => "!"
+  })
+
+  names.chunks(3).map(row => row.join("")).join(" ")
+}
+
+fn refusal(text: [u8]) -> Text {
+  _ = parse(text, brick()) catch e { return "{e.line else 0}: {e.message}" }
+  "accepted"
+}
+
+test "a label covers a whole side, or the faces between its ranges' points" {
+  expect drawn("") == "... ..."
+  expect drawn("w 1 jmin") == "www www"
+  expect drawn("w 1 jmax") == "... ..."
+  expect drawn(each("w 1 jmin 2:4 1:1 1:2", "w 1 jmin 4:2 1:1 2:1")) == ".ww ..."
+}
+
+test "comments, blank lines, CR LF and a byte-order mark are ignored" {
+  expect drawn(concat([byte_order_mark, "w\t1 jmin  # the wing\r\n\r\n# x 1 jmin\n"])) == "www www"
+}
+
+test "a label may overlap itself, but not another" {
+  expect drawn("w 1 jmin\nw 1 jmin 1:2 1:1 1:3") == "www www"
+  expect drawn("w 1 jmin 1:3 1:1 1:3\nx 1 jmin 2:4 1:1 2:3\nw 1 jmin 2:3 1:1 1:3") == "ww. w!x"
+}
+
+test "a line has to name a side of the grid" {
+  expect refusal("\nw 1") == "2: expected NAME BLOCK SIDE, and then three ranges or none"
+  expect refusal("w 1 jmin 1:2 1:2").contains("three ranges or none")
+  block = each("0", "2", "one")
+  expect refusal("w {block} jmin") == "1: expected a block from 1 to 1, not \"{block}\""
+  expect refusal("w 1 top") == `1: expected imin, imax, jmin, jmax, kmin or kmax, not "top"`
+  expect refusal(concat([[u8(0xff)], " 1 jmin"])) == "1: the label's name isn't UTF-8"
+}
+
+test "ranges have to lie on their side, and hold a face" {
+  range = each("0:2", "1:5", "2", "1:", "1:2:3")
+  expect refusal("w 1 jmin {range} 1:1 1:3")
+    == "1: expected a range of i within 1:4, not \"{range}\""
+  expect refusal("w 1 jmax 1:4 1:1 1:3") == `1: expected a range of j within 2:2, not "1:1"`
+  expect refusal("w 1 jmin 2:2 1:1 1:3") == "1: the ranges count points, and these enclose no face"
+}
