@@ -10,6 +10,13 @@ pub data Label { name: Text }
 // The different labels that a face has. Of several, it gives the first two.
 pub type Marking = unlabeled | one(Label) | several(Label, Label)
 
+pub fn Marking.first(self) -> Label? {
+  match self {
+    :unlabeled => none
+    :one(label) | :several(label, _) => label
+  }
+}
+
 fn Marking.add(edit self, label: Label) {
   // A face keeps a single label just when it's never given a different one.
   claim (self == :one(label)) == (old self is :unlabeled or old self == :one(label))

@@ -4,6 +4,7 @@ import io
 import system
 import ./grid { Grid }
 import ./input
+import ./labels { Labels }
 import ./plot3d
 import ./report
 import ./survey { Survey }
@@ -11,9 +12,12 @@ import ./survey { Survey }
 // Finds how the blocks of a mesh join, and lists the outer faces that don't.
 // GRID is multi-block Plot3D text with whole-number coordinates, or - for standard input.
 // Exits with 0 if the mesh is sound, 1 if it has faulty faces, and 2 if an input is refused.
-data Options { grid: cli.FileOrDash }
+data Options {
+  grid: cli.FileOrDash,
+  labels: cli.File?,  // boundary labels, in lines of NAME BLOCK SIDE [I:I J:J K:K]
+}
 
-Options is cli.Cli { grid as "GRID" }
+Options is cli.Cli { grid as "GRID", labels as "-l --labels FILE" }
 
 const sound: u8 = 0
 const has_faults: u8 = 1
@@ -23,31 +27,45 @@ const output_lost: u8 = 3
 // An input that couldn't be read, or has a mistake in it.
 data Refused { message: Text }
 
-fn refusal(name: Str, invalid: input.Invalid) -> Refused {
-  place = if invalid.line is some(line) { "{name}:{line}" } else { "{name}" }
-  Refused { message: "{place}: {invalid.message}" }
+// Calls `read_it`, and words its failure with the name of the input.
+fn reading<T>(name: Str, read_it: fn() -> T fails input.Invalid | io.Error) -> T {
+  read_it() catch e {
+    message = match e {
+      input.Invalid(invalid) => {
+        place = if invalid.line is some(line) { "{name}:{line}" } else { "{name}" }
+        "{place}: {invalid.message}"
+      }
+      io.Error(error) => error.unquoted()
+    }
+
+    fail Refused { message }
+  }
 }
 
 fn read_grid(file: cli.FileOrDash) -> Grid {
-  {
+  reading(file.file()?.text() else "standard input", () => {
     var reader = plot3d.Reader()
     io.reader_or_stdin(file.path()).each_line(line => reader.add_line(line))
     reader.finish()
-  } catch e {
-    fail match e {
-      input.Invalid(invalid) => refusal(file.file()?.text() else "standard input", invalid)
-      io.Error(error) => Refused { message: error.unquoted() }
-    }
-  }
+  })
+}
+
+fn read_labels(file: cli.File?, mesh: Grid) -> Labels {
+  named = file else return Labels()
+  reading(named.text(), () => labels.parse(io.reader(named.path()).read_all(), mesh))
+}
+
+fn survey_inputs(options: Options) -> Survey {
+  mesh = read_grid(options.grid)
+  Survey(mesh, read_labels(options.labels, mesh))
 }
 
 fn main() -> u8 {
   options = cli.read<Options>("gridmatch") catch e { return cli.report(e) }
-  mesh = read_grid(options.grid) catch e {
+  found = survey_inputs(options) catch e {
     return io.report(input_refused, "gridmatch: {system.unquoted_line(e.message)}")
   }
 
-  found = Survey(mesh)
   io.with_stdout(add => add(report.text(found))) catch e {
     return io.report(output_lost, "gridmatch: the output is incomplete: {e}")
   }

@@ -28,12 +28,58 @@ test "prints a C-grid's wake both ways, and its unmatched faces" with scenarios 
     unmatched  1      kmin  1:9  1:2  1:1  8
     unmatched  1      kmax  1:9  1:2  3:3  8
 
-    # 52 outer faces: 8 connected, 0 collapsed, 44 unmatched, 0 multiply-claimed
+    # 52 outer faces: 8 connected, 0 labeled, 0 collapsed, 44 unmatched, 0 multiply-claimed
 
     """
   with_grid([meshes.c_grid()], () => {
     expect run_command("grid") == CommandResult { exit_code: 1, stdout: expected }
     expect run_command("-", input: read_file("grid") else panic("no grid")).stdout == expected
+  })
+}
+
+const c_grid_labels = """
+  outflow 1 imin
+  outflow 1 imax
+  farfield 1 jmax
+  symmetry 1 kmin
+  symmetry 1 kmax
+
+  """
+
+fn run_labeled(text: Str) -> CommandResult {
+  write_file("labels", text)
+  run_command("grid --labels labels")
+}
+
+test "a mesh is sound once every face without a neighbor has a label" with scenarios {
+  with_grid([meshes.c_grid()], () => {
+    sound_run = run_labeled(c_grid_labels + "wing 1 jmin 3:7 1:1 1:3")
+    expect sound_run.exit_code == 0
+    expect sound_run.stdout.contains("labeled  1      jmin  3:7  1:1  1:3  8      wing\n")
+    expect sound_run.stdout.contains("8 connected, 44 labeled, 0 collapsed, 0 unmatched, 0 mul")
+
+    holed = run_labeled(c_grid_labels + "wing 1 jmin 3:6 1:1 1:3")
+    expect holed.exit_code == 1
+    expect holed.stdout.contains("unmatched  1      jmin  6:7  1:1  1:3  2\n")
+  })
+}
+
+test "a label that strays onto the wake makes both sides of it multiply claimed" with scenarios {
+  with_grid([meshes.c_grid()], () => {
+    result = run_labeled(c_grid_labels + "wing 1 jmin 2:7 1:1 1:3")
+    range = each("2:3", "7:8")
+    expect result.exit_code == 1
+    expect result.stdout.contains(
+      "multiply-claimed  1      jmin  {range}  1:1  1:3  2      meets block 1 jmin across the label"
+    )
+  })
+}
+
+test "a face with two labels is multiply claimed" with scenarios {
+  with_grid([cube(0)], () => {
+    expect run_labeled("wall 1 kmin\ninlet 1 kmin").stdout.contains(
+      "multiply-claimed  1      kmin  1:2  1:2  1:1  1      is labeled both wall and inlet\n"
+    )
   })
 }
 
@@ -53,11 +99,11 @@ test "says why a twisted face is unmatched" with scenarios {
   })
 }
 
-test "collapsed faces aren't faults" with scenarios {
+test "collapsed faces aren't faults, whatever their labels" with scenarios {
   with_grid([meshes.block(meshes.at(2, 2, 2), (_, _, _) => point(7, 7, 7))], () => {
-    result = run_command("grid")
+    result = run_labeled(each("", "axis 1 imin", "axis 1 imin\nwall 1 imin"))
     expect result.exit_code == 0
-    expect result.stdout.contains("6 outer faces: 0 connected, 6 collapsed, 0 unmatched")
+    expect result.stdout.contains("6 outer faces: 0 connected, 0 labeled, 6 collapsed, 0 unmatched")
   })
 }
 
@@ -68,6 +114,9 @@ test "an input that's refused exits with 2, says where and prints no table" with
     expect run_command("-", input: "1 2 2 2 0")
       == refused("standard input: the file ends after 1 of block 1's 24 coordinates")
     expect run_command("missing") == refused("missing: no such file or folder")
+    expect run_command("grid -l missing") == refused("missing: no such file or folder")
+    expect run_labeled("\nwall 2 imin")
+      == refused(`labels:2: expected a block from 1 to 1, not "2"`)
     expect run_command("").exit_code == 2
     expect run_command("--help").stdout.contains("usage")
   })
@@ -78,7 +127,7 @@ test "a damaged grid is surveyed or refused" (position: u16, new_byte: u8?) {
   index = Int(position) % text.size
   if new_byte is some(byte) { text[index] = byte } else { text.truncate(index) }
   mesh = meshes.read_grid(text) catch _ { return }
-  expect report.text(Survey(mesh)).contains("# 12 outer faces")
+  expect report.text(Survey(mesh, Labels())).contains("# 12 outer faces")
 }
 
 test "a reader that goes away ends the tool with 141" with scenarios {

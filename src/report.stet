@@ -48,6 +48,7 @@ fn finding_table(findings: [Finding]) -> Text {
 }
 
 table Kind         | word: Str {
+  labeled          | "labeled"
   collapsed        | "collapsed"
   unmatched        | "unmatched"
   multiply_claimed | "multiply-claimed"
@@ -55,18 +56,22 @@ table Kind         | word: Str {
 
 fn kind_of(status: Status) -> Kind {
   match status {
+    :labeled(_) => :labeled
     :collapsed => :collapsed
     :faulty(:unmatched | :twisted(_)) => :unmatched
-    :faulty(:crowded(_, _)) => :multiply_claimed
+    :faulty(:crowded(_, _) | :two_labels(_, _) | :label_on_join(_, _)) => :multiply_claimed
   }
 }
 
 fn note(status: Status) -> Text? {
   match status {
+    :labeled(name) => name
     :collapsed | :faulty(:unmatched) => none
     :faulty(:twisted(neighbor)) => "has the corners of {named(neighbor)}, but not its edges"
     :faulty(:crowded(first, count)) =>
       "meets {named(first)} and {(count - 1).with_noun("other", "others")}"
+    :faulty(:two_labels(first, second)) => "is labeled both {first} and {second}"
+    :faulty(:label_on_join(name, neighbor)) => "meets {named(neighbor)} across the label {name}"
   }
 }
 

@@ -2,10 +2,11 @@
 import ./connections { Connection }
 import ./grid { Grid }
 import ./indices { Index, Mapping }
+import ./labels { Labels }
 import ./matching { Census }
 import ./surfaces { Face, Patch, Surface }
 import ./tiling
-import ./verdicts { Status }
+import ./verdicts { Status, Verdict }
 
 // A patch that isn't connected.
 pub data Finding { patch: Patch, status: Status }
@@ -13,13 +14,16 @@ pub data Finding { patch: Patch, status: Status }
 // Each connection is listed once, and accounts for the faces at both of its ends.
 pub data Survey { connections: List<Connection>, findings: List<Finding> }
 
-pub fn Survey.new(mesh: Grid) -> Survey {
+pub fn Survey.new(mesh: Grid, labeling: Labels) -> Survey {
   census = Census(mesh)
   var survey = Survey { connections: [], findings: [] }
   for surface in surfaces.all(mesh) {
     whole = surface.whole(mesh)
     rows = List.filled_by(whole.height(), row => {
-      List.filled_by(whole.width(), column => entry_for(mesh, census, whole.face_at(column, row)))
+      List.filled_by(whole.width(), column => {
+        face = whole.face_at(column, row)
+        entry_for(face, verdicts.judge(mesh, census, labeling, face))
+      })
     })
 
     for tile in tiling.gather(rows, whole.width()) {
@@ -42,8 +46,8 @@ pub fn Survey.has_faults(self) -> Bool { @findings.any(finding => finding.status
 // far end is the image of that, because two ends gathered apart could be cut up differently.
 type Entry = near_end(donor: Surface, mapping: Mapping) | far_end | unconnected(Status)
 
-fn entry_for(mesh: Grid, census: Census, face: Face) -> Entry {
-  match verdicts.judge(mesh, census, face) {
+fn entry_for(face: Face, take verdict: Verdict) -> Entry {
+  match take verdict {
     :unconnected(status) => :unconnected(status)
     :connected(neighbor, mapping) => {
       is_near = rank(face, mapping) < rank(neighbor, mapping.inverse())

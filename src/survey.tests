@@ -6,7 +6,7 @@ fn patch(block: Int, side: Side, low: Index, high: Index) -> Patch {
   Patch { surface: Surface { block, side }, low, high }
 }
 
-fn survey_of(blocks: List<Block>) -> Survey { Survey(Grid { blocks }) }
+fn survey_of(blocks: List<Block>) -> Survey { Survey(Grid { blocks }, Labels()) }
 
 fn ends(blocks: List<Block>) -> List<(Patch, Patch)> {
   survey_of(blocks).connections.map(connection => (connection.patch, connection.donor_patch()))
