@@ -7,7 +7,8 @@
   aerodynamicists already have.
 - **Does a label or a neighbor win, if a face has both?** Neither: both faces are multiply
   claimed. A label that won would silently close a C-grid's wake cut, and a neighbor that won
-  would silently open a wall.
+  would silently open a wall. A wall with no thickness is allowed, if both of its sides have a
+  label that's marked `thin`.
 - **When is a face collapsed?** When its corners lie on one line or point, or two opposite corners
   are the same point. A triangle, such as a face beside a polar axis, isn't collapsed, and connects
   like any other face.

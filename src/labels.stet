@@ -5,7 +5,8 @@ import ./indices { Axis, Index }
 import ./input { Invalid }
 import ./surfaces { Face, Patch, Side, Surface }
 
-pub data Label { name: Text }
+// A line that ends with `thin` labels a wall with no thickness, whose two sides coincide.
+pub data Label { name: Text, is_thin: Bool }
 
 // The different labels that a face has. Of several, it gives the first two.
 pub type Marking = unlabeled | one(Label) | several(Label, Label)
@@ -16,6 +17,8 @@ pub fn Marking.first(self) -> Label? {
     :one(label) | :several(label, _) => label
   }
 }
+
+pub fn Marking.is_thin(self) -> Bool { self is :one(label) and label.is_thin }
 
 fn Marking.add(edit self, label: Label) {
   // A face keeps a single label just when it's never given a different one.
@@ -54,14 +57,16 @@ pub fn parse(text: [u8], mesh: Grid) -> Labels {
 
 data Mistake { message: Text }
 
-fn parse_line(words: [[u8]], mesh: Grid) -> (Label, Patch) {
+fn parse_line(line: [[u8]], mesh: Grid) -> (Label, Patch) {
+  is_thin = line[line.size - 1] == "thin".bytes
+  words = line[..line.size - Int(is_thin)]
   if words.size != 3 and words.size != 6 {
-    fail Mistake { message: "expected NAME BLOCK SIDE, and then three ranges or none" }
+    fail Mistake { message: "expected NAME BLOCK SIDE [I:I J:J K:K] [thin]" }
   }
 
   name = words[0].utf8() else fail Mistake { message: "the label's name isn't UTF-8" }
   whole = parse_surface(words[1], words[2], mesh).whole(mesh)
-  (Label { name }, if words.size == 3 { whole } else { parse_part(words[3..], whole) })
+  (Label { name, is_thin }, if words.size == 3 { whole } else { parse_part(words[3..], whole) })
 }
 
 fn parse_surface(block_word: [u8], side_word: [u8], mesh: Grid) -> Surface {

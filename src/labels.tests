@@ -37,9 +37,16 @@ test "a label may overlap itself, but not another" {
   expect drawn("w 1 jmin 1:3 1:1 1:3\nx 1 jmin 2:4 1:1 2:3\nw 1 jmin 2:3 1:1 1:3") == "ww. w!x"
 }
 
+test "a line may end with thin" {
+  line = each("w 1 jmin", "w 1 jmin 1:2 1:1 1:2", "thin 1 jmin")
+  face = Surface { block: 1, side: :jmin }.whole(brick()).face_at(0, 0)
+  expect parse("{line} thin", brick()).of(face).is_thin()
+  expect not parse(line, brick()).of(face).is_thin()
+}
+
 test "a line has to name a side of the grid" {
-  expect refusal("\nw 1") == "2: expected NAME BLOCK SIDE, and then three ranges or none"
-  expect refusal("w 1 jmin 1:2 1:2").contains("three ranges or none")
+  expect refusal("\nw 1") == "2: expected NAME BLOCK SIDE [I:I J:J K:K] [thin]"
+  expect refusal(each("w 1 jmin 1:2 1:2", "w 1 jmin thick", "thin")).contains("NAME BLOCK SIDE")
   block = each("0", "2", "one")
   expect refusal("w {block} jmin") == "1: expected a block from 1 to 1, not \"{block}\""
   expect refusal("w 1 top") == `1: expected imin, imax, jmin, jmax, kmin or kmax, not "top"`

@@ -14,7 +14,7 @@ import ./survey { Survey }
 // Exits with 0 if the mesh is sound, 1 if it has faulty faces, and 2 if an input is refused.
 data Options {
   grid: cli.FileOrDash,
-  labels: cli.File?,  // boundary labels, in lines of NAME BLOCK SIDE [I:I J:J K:K]
+  labels: cli.File?,  // boundary labels, in lines of NAME BLOCK SIDE [I:I J:J K:K] [thin]
 }
 
 Options is cli.Cli { grid as "GRID", labels as "-l --labels FILE" }

@@ -75,8 +75,19 @@ test "a label that strays onto the wake makes both sides of it multiply claimed"
   })
 }
 
+test "a wall with no thickness has to be marked thin on both sides" with scenarios {
+  with_grid([cube(0), cube(1)], () => {
+    plate = run_labeled("upper 1 imax thin\nlower 2 imin thin")
+    expect plate.stdout.contains("0 connected, 2 labeled, 0 collapsed, 10 unmatched, 0 multiply")
+
+    half = run_labeled("upper 1 imax thin\n" + each("", "lower 2 imin"))
+    expect half.stdout.contains("0 connected, 0 labeled, 0 collapsed, 10 unmatched, 2 multiply")
+  })
+}
+
 test "a face with two labels is multiply claimed" with scenarios {
   with_grid([cube(0)], () => {
+    expect run_labeled("wall 1 kmin\nwall 1 kmin thin").stdout.contains("with and without thin")
     expect run_labeled("wall 1 kmin\ninlet 1 kmin").stdout.contains(
       "multiply-claimed  1      kmin  1:2  1:2  1:1  1      is labeled both wall and inlet\n"
     )

@@ -70,7 +70,11 @@ fn note(status: Status) -> Text? {
     :faulty(:twisted(neighbor)) => "has the corners of {named(neighbor)}, but not its edges"
     :faulty(:crowded(first, count)) =>
       "meets {named(first)} and {(count - 1).with_noun("other", "others")}"
-    :faulty(:two_labels(first, second)) => "is labeled both {first} and {second}"
+    :faulty(:two_labels(first, second)) => if first == second {
+      "is labeled {first} both with and without thin"
+    } else {
+      "is labeled both {first} and {second}"
+    }
     :faulty(:label_on_join(name, neighbor)) => "meets {named(neighbor)} across the label {name}"
   }
 }

@@ -28,11 +28,13 @@ pub fn judge(mesh: Grid, census: Census, labeling: Labels, face: Face) -> Verdic
       and labeling.of(neighbor) is :unlabeled
   }
 
-  // A label never hides a neighbor or another label.
+  // A label never hides another label, or a neighbor unless both are the sides of a thin wall.
   claim if result is :unconnected(:labeled(name)) {
-    labeling.of(face) is :one(label)
-      and label.name == name
-      and census.neighbors(mesh, face) is :nobody
+    labeling.of(face) is :one(label) and label.name == name and match census.neighbors(mesh, face) {
+      :nobody => true
+      :one(neighbor) => label.is_thin and labeling.of(neighbor) is :one(other) and other.is_thin
+      :several(_, _) => false
+    }
   }
 
   if face.quad(mesh).is_collapsed() { return :unconnected(:collapsed) }
@@ -46,7 +48,12 @@ pub fn judge(mesh: Grid, census: Census, labeling: Labels, face: Face) -> Verdic
     }
     :several(first, count) => faulty(:crowded(first.surface, count))
     :one(neighbor) => {
-      if (marking.first() else labeling.of(neighbor).first()) is some(either) {
+      other_side = labeling.of(neighbor)
+      if marking is :one(own) and own.is_thin and other_side.is_thin() {
+        return :unconnected(:labeled(own.name))
+      }
+
+      if (marking.first() else other_side.first()) is some(either) {
         return faulty(:label_on_join(either.name, neighbor.surface))
       }
 
