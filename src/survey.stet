@@ -1,4 +1,5 @@
 // Accounts for every outer face of a grid, in rectangular patches.
+import ./audit
 import ./connections { Connection }
 import ./grid { Grid }
 import ./indices { Index, Mapping }
@@ -15,6 +16,20 @@ pub data Finding { patch: Patch, status: Status }
 pub data Survey { connections: List<Connection>, findings: List<Finding> }
 
 pub fn Survey.new(mesh: Grid, labeling: Labels) -> Survey {
+  claim result.passes_audit(mesh)
+
+  survey = gather(mesh, labeling)
+  if not survey.passes_audit(mesh) { panic("the patches that were found don't fit the grid") }
+  survey
+}
+
+fn Survey.passes_audit(self, mesh: Grid) -> Bool {
+  ends = @connections + @connections.map(connection => connection.reversed())
+  patches = ends.map(end => end.patch) + @findings.map(finding => finding.patch)
+  audit.covers_each_face_once(mesh, patches) and ends.all(end => audit.points_agree(mesh, end))
+}
+
+fn gather(mesh: Grid, labeling: Labels) -> Survey {
   census = Census(mesh)
   var survey = Survey { connections: [], findings: [] }
   for surface in surfaces.all(mesh) {
