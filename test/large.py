@@ -1,0 +1,75 @@
+#!/usr/bin/env python3
+"""Runs the built program, $PROGRAM, on large and awkward grids. An argument scales them up."""
+import itertools
+import os
+import subprocess
+import sys
+import time
+
+SCALE = int(sys.argv[1]) if len(sys.argv) > 1 else 1
+
+
+def box(x, y, z, order=(0, 1, 2)):
+    """A block whose points are at these x, y and z. `order` says which of them i, j and k follow."""
+    return [x, y, z], order
+
+
+def write_grid(blocks):
+    with open("grid.xyz", "w") as out:
+        print(len(blocks), file=out)
+        for spans, order in blocks:
+            print(*(len(spans[axis]) for axis in order), file=out)
+        for spans, order in blocks:
+            sizes = [len(spans[axis]) for axis in order]
+            for axis in range(3):
+                place = order.index(axis)
+                repeats = [1, sizes[0], sizes[0] * sizes[1]][place]
+                run = "".join(f"{value} " * repeats for value in spans[axis]) + "\n"
+                out.write(run * [sizes[1] * sizes[2], sizes[2], 1][place])
+
+
+def check(name, blocks, labels, exit_code, connections, counts):
+    write_grid(blocks)
+    with open("grid.labels", "w") as out:
+        out.write("\n".join(labels))
+    start = time.monotonic()
+    command = [os.environ["PROGRAM"], "grid.xyz", "--labels", "grid.labels"]
+    result = subprocess.run(command, capture_output=True, text=True)
+    print(f"{name}: {time.monotonic() - start:.1f} s")
+    assert (result.returncode, result.stderr) == (exit_code, ""), (result.returncode, result.stderr)
+
+    lines = result.stdout.splitlines()
+    assert sum(line.startswith("connected") for line in lines) == 2 * connections
+    kinds = ["connected", "labeled", "collapsed", "unmatched", "multiply-claimed"]
+    totals = ", ".join(f"{counts.get(kind, 0)} {kind}" for kind in kinds)
+    assert lines[-1] == f"# {sum(counts.values())} outer faces: {totals}", lines[-1]
+
+
+def check_lattice(name, count, cells):
+    """A cube of count^3 blocks, each with cells^3 cells, that are turned in all 48 ways."""
+    turns = itertools.cycle(
+        itertools.product(itertools.permutations(range(3)), itertools.product([1, -1], repeat=3))
+    )
+    blocks = []
+    for corner, (order, signs) in zip(itertools.product(range(count), repeat=3), turns):
+        spans = [range(at * cells, (at + 1) * cells + 1)[::sign] for at, sign in zip(corner, signs)]
+        blocks.append(box(*spans, order))
+    joins = 3 * count**2 * (count - 1)
+    counts = {"connected": 2 * joins * cells**2, "unmatched": 6 * (count * cells) ** 2}
+    check(name, blocks, [], 1, joins, counts)
+
+
+check_lattice("large blocks", 4 * SCALE, 40)
+check_lattice("many blocks", 25 * SCALE, 1)
+
+copies = 20_000 * SCALE
+cube = box([0, 1], [0, 1], [0, 1])
+check("one block many times", [cube] * copies, [], 1, 0, {"multiply-claimed": 6 * copies})
+
+# Every face of kmin is a patch of its own.
+side = 300 * SCALE
+labels = [f"wall 1 {name}" for name in ["imin", "imax", "jmin", "jmax", "kmax"]]
+for i, j in itertools.product(range(1, side + 1), repeat=2):
+    labels.append(f"{['black', 'white'][(i + j) % 2]} 1 kmin {i}:{i + 1} {j}:{j + 1} 1:1")
+sheet = box(range(side + 1), range(side + 1), [0, 1])
+check("a checkerboard of labels", [sheet], labels, 0, 0, {"labeled": 2 * side**2 + 4 * side})
