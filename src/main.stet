@@ -61,7 +61,7 @@ fn survey_inputs(options: Options) -> Survey {
 }
 
 fn main() -> u8 {
-  options = cli.read<Options>("gridmatch") catch e { return cli.report(e) }
+  options = cli.read<Options>("gridmatch", reject_repeats: true) catch e { return cli.report(e) }
   found = survey_inputs(options) catch e {
     return io.report(input_refused, "gridmatch: {system.unquoted_line(e.message)}")
   }

@@ -128,6 +128,7 @@ test "an input that's refused exits with 2, says where and prints no table" with
     expect run_command("grid -l missing") == refused("missing: no such file or folder")
     expect run_labeled("\nwall 2 imin")
       == refused(`labels:2: expected a block from 1 to 1, not "2"`)
+    expect run_command("grid -l grid -l labels") == refused("--labels was given twice (see --help)")
     expect run_command("").exit_code == 2
     expect run_command("--help").stdout.contains("usage")
   })
