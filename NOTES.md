@@ -25,4 +25,21 @@
 4. No join is missed: two faces that coincide, and that nothing else claims, are connected,
    however their blocks are turned.
 5. A mesh with a hole, or with a face that's claimed twice, is never reported as sound.
-6. A damaged grid or a label that doesn't fit it is refused, and never rounded or guessed at.
+6. A grid with too few, too many or fractional numbers is refused, and so is a label that doesn't
+   fit the grid. Nothing is rounded or guessed at.
+
+## Other rules
+
+- A collapsed face stays collapsed whatever labels it has, and is nobody's neighbor.
+- Two triangles only connect if the same corner is doubled in both.
+- Lines that give a face the same label may overlap. A name with `thin` and the same name without
+  it are different labels.
+- A `thin` label on a face with no neighbor is an ordinary label.
+- A label's range may be written in either order, and has to enclose at least one face.
+- A region that's a rectangle is one patch, but a side that's folded onto itself is cut at the
+  fold. Any other shape is cut into rectangles, though not always the fewest.
+- Connections are listed by their lower block and side. The other rows are listed by kind, with the
+  faults last, and then by block and side.
+- Periodic boundaries aren't found, since their points don't coincide. They need labels.
+- Only the first mistake in an input is reported, and then no table is printed.
+- `--labels` may be given only once.
