@@ -79,7 +79,8 @@ Checked on every run, before anything is printed:
 - Every outer face is in exactly one patch, counting both ends of each connection.
 - Every point of each connection, both ways, has the coordinates of the point that it's mapped to.
 
-Only tested: reading the two files, finding all of a face's neighbors (and so that no join is missed),
-the rest of the rules in the table above, the printed text and the exit codes. The tests read the
-report back and compare it face by face with a slow model, on random meshes, and run the built
-program on four million points.
+Only tested: reading the two files, looking up a point by its indices, finding all of a face's
+neighbors (and so that no join is missed), the rest of the rules in the table above, that each row
+shows its faces' verdict, the printed text and the exit codes. The tests read the report back and
+compare it face by face with a slow model, on random meshes, and run the built program on four
+million points.

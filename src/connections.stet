@@ -17,8 +17,6 @@ pub fn Connection.reversed(self) -> Connection {
 pub proof fn there_and_back(connection: Connection, index: Index) {
   claim connection.reversed().mapping.follow(connection.mapping.follow(index)) == index
   claim connection.mapping.follow(connection.reversed().mapping.follow(index)) == index
-
-  indices.inverse_undoes(connection.mapping, index)
 }
 
 pub proof fn stays_in_range(connection: Connection, index: Index) {

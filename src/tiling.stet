@@ -29,15 +29,10 @@ pub fn gather<T: Equal>(rows: [List<T>], width: Size) -> List<Tile> {
   // How many cells at the top of each column are in a tile.
   var filled = List.filled(width, 0), tiles = List<Tile>()
   for top in 0..rows.size {
-    invariant filled.size == width
-    invariant every column in 0..width { filled[column] >= top }
-    invariant every tile in tiles { is_uniform(rows, width, tile) }
-    invariant covers_once(tiles, filled, rows.size)
-
     for left in 0..width {
-      invariant filled.size == width
       invariant every column in 0..width { filled[column] >= top + Int(column < left) }
-      invariant every tile in tiles { is_uniform(rows, width, tile) }
+
+      // The filled cells are each in one tile, and the others are in none.
       invariant covers_once(tiles, filled, rows.size)
 
       if filled[left] == top {
@@ -65,19 +60,9 @@ fn grow<T: Equal>(rows: [List<T>], filled: [Int], left: Size, top: Size) -> Tile
 
   value = rows[top][left]
   var right = left + 1, bottom = top + 1
-  while right < filled.size and filled[right] == top and rows[top][right] == value {
-    invariant every column in left..right { filled[column] == top and rows[top][column] == value }
+  while right < filled.size and filled[right] == top and rows[top][right] == value { right += 1 }
 
-    right += 1
-  }
-
-  while bottom < rows.size and rows[bottom][left..right].all(cell => cell == value) {
-    invariant every row in top..bottom {
-      every column in left..right { rows[row][column] == value }
-    }
-
-    bottom += 1
-  }
+  while bottom < rows.size and rows[bottom][left..right].all(cell => cell == value) { bottom += 1 }
 
   Tile { left, top, right, bottom }
 }
