@@ -1,0 +1,132 @@
+// A slow model of what the report should say about each face. It uses none of the program's
+// geometry, and compares every face with every other.
+import ./grid { Block, Grid, Point }
+import ./meshes { point }
+
+pub const side_names: List<Text> = ["imin", "imax", "jmin", "jmax", "kmin", "kmax"]
+
+// A side is a position in `side_names`, so its normal axis is `side / 2`.
+pub data Outer { block: Int, side: Int, low: [Int; 3] }
+
+// The faces between two opposite corners, which may be in either order.
+pub data Range { block: Int, side: Int, from: [Int; 3], to: [Int; 3] }
+
+// One line of a label file.
+pub data Tag { range: Range, name: Text, is_thin: Bool }
+
+pub fn position(mesh: Grid, block: Int, index: [Int; 3]) -> Point {
+  Block { last, coordinates } = mesh.blocks[block - 1]
+  count = last.i * last.j * last.k
+  n = index[0] - 1 + last.i * (index[1] - 1) + last.i * last.j * (index[2] - 1)
+  point(coordinates[n], coordinates[count + n], coordinates[2 * count + n])
+}
+
+pub fn Range.faces(self) -> List<Outer> {
+  start = [0, 1, 2].map(axis => min(@from[axis], @to[axis]))
+  end = [0, 1, 2].map(axis => max(@from[axis], @to[axis]) + Int(axis == @side / 2))
+  var faces = List<Outer>()
+  for k in start[2]..end[2] {
+    for j in start[1]..end[1] {
+      for i in start[0]..end[0] {
+        faces.push(Outer { block: @block, side: @side, low: [i, j, k] })
+      }
+    }
+  }
+
+  faces
+}
+
+pub fn sides(mesh: Grid) -> List<Range> {
+  var ranges = List<Range>()
+  for n, block in mesh.blocks {
+    for side in 0..6 {
+      var from = [1, 1, 1], to = [block.last.i, block.last.j, block.last.k]
+      if side % 2 == 0 { to[side / 2] = 1 } else { from[side / 2] = to[side / 2] }
+      ranges.push(Range { block: n + 1, side, from, to })
+    }
+  }
+
+  ranges
+}
+
+pub fn corner_indices(face: Outer) -> List<[Int; 3]> {
+  [(0, 0), (1, 0), (1, 1), (0, 1)].map(((u, v)) => {
+    var index = face.low
+    index[(face.side / 2 + 1) % 3] += u
+    index[(face.side / 2 + 2) % 3] += v
+    index
+  })
+}
+
+fn is_flat(ring: [Point]) -> Bool {
+  ring[0] == ring[2] or ring[1] == ring[3] or [0, 1, 2, 3].all(n => {
+    (a, b, c) = (ring[n], ring[(n + 1) % 4], ring[(n + 2) % 4])
+    u = [b.x - a.x, b.y - a.y, b.z - a.z]
+    v = [c.x - a.x, c.y - a.y, c.z - a.z]
+    [0, 1, 2].all(m => u[m] * v[(m + 1) % 3] == v[m] * u[(m + 1) % 3])
+  })
+}
+
+fn is_same_ring(a: [Point], b: [Point]) -> Bool {
+  places = [0, 1, 2, 3]
+  places.any(start => [1, 3].any(step => places.all(n => a[n] == b[(start + step * n) % 4])))
+}
+
+// A face, with its corners and its different labels.
+data Known { face: Outer, ring: List<Point>, marks: List<(Text, Bool)> }
+
+fn Known.surface(self) -> Text { "block {@face.block} {side_names[@face.side]}" }
+
+fn Known.is_thin(self) -> Bool { @marks.size == 1 and @marks[0].1 }
+
+// Returns each face's kind, followed by its note, or by its donor if it's connected.
+pub fn describe_all(mesh: Grid, tags: [Tag]) -> Map<Outer, Text> {
+  covered = tags.map(tag => (tag.range.faces(), (tag.name, tag.is_thin)))
+  known = sides(mesh).flat_map(side => side.faces()).map(face => Known {
+    face,
+    ring: corner_indices(face).map(index => position(mesh, face.block, index)),
+    marks: Set.of(covered.filter(each => each.0.has(face)).map(each => each.1)).keys(),
+  })
+
+  sorted = known.map(each => each.ring.sorted())
+  var descriptions = Map<Outer, Text>()
+  for n, own in known {
+    var others = List<Known>()
+    for m, other in known {
+      if m != n and sorted[m] == sorted[n] and not is_flat(other.ring) { others.push(other) }
+    }
+
+    descriptions[own.face] = describe(own, others)
+  }
+
+  descriptions
+}
+
+fn describe(own: Known, others: [Known]) -> Text {
+  if is_flat(own.ring) { return "collapsed" }
+  if own.marks[..] is [(first, _), (second, _), ..] {
+    if first == second {
+      return "multiply-claimed is labeled {first} both with and without thin"
+    }
+
+    return "multiply-claimed is labeled both {first} and {second}"
+  }
+
+  if others.is_empty() {
+    return if own.marks.is_empty() { "unmatched" } else { "labeled {own.marks[0].0}" }
+  }
+
+  other = others[0]
+  if others.size > 1 {
+    rest = if others.size == 2 { "1 other" } else { "{others.size - 1} others" }
+    "multiply-claimed meets {other.surface()} and {rest}"
+  } else if own.is_thin() and other.is_thin() {
+    "labeled {own.marks[0].0}"
+  } else if (own.marks + other.marks).first() is some((name, _)) {
+    "multiply-claimed meets {other.surface()} across the label {name}"
+  } else if is_same_ring(own.ring, other.ring) {
+    "connected {other.face.block} {side_names[other.face.side]}"
+  } else {
+    "unmatched has the corners of {other.surface()}, but not its edges"
+  }
+}
