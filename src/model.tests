@@ -1,5 +1,6 @@
 // A slow model of what the report should say about each face. It uses none of the program's
 // geometry, and compares every face with every other.
+import big { Integer }
 import ./grid { Block, Grid, Point }
 import ./meshes { point }
 
@@ -58,12 +59,15 @@ pub fn corner_indices(face: Outer) -> List<[Int; 3]> {
   })
 }
 
+fn vector(from: Point, to: Point) -> List<Integer> {
+  [(from.x, to.x), (from.y, to.y), (from.z, to.z)].map(((a, b)) => Integer.from_int(b).sub_int(a))
+}
+
 fn is_flat(ring: [Point]) -> Bool {
   ring[0] == ring[2] or ring[1] == ring[3] or [0, 1, 2, 3].all(n => {
     (a, b, c) = (ring[n], ring[(n + 1) % 4], ring[(n + 2) % 4])
-    u = [b.x - a.x, b.y - a.y, b.z - a.z]
-    v = [c.x - a.x, c.y - a.y, c.z - a.z]
-    [0, 1, 2].all(m => u[m] * v[(m + 1) % 3] == v[m] * u[(m + 1) % 3])
+    (u, v) = (vector(a, b), vector(a, c))
+    [0, 1, 2].all(m => u[m].mul(v[(m + 1) % 3]) == v[m].mul(u[(m + 1) % 3]))
   })
 }
 

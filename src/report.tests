@@ -168,6 +168,31 @@ test "the report agrees with the model" (warp: Warp, seed: Int) {
   _ = expect_agreement(mesh, tags)
 }
 
+// Spreads a mesh out until its coordinates fill 64 bits, or differ only in their high bits. Then it
+// moves a few of them by 1, which a float or a narrower number would overlook.
+fn magnified(mesh: Grid, seed: Int) -> Grid {
+  var rng = random.new(seed), large = copy mesh
+  highest = mesh.blocks.flat_map(block => block.coordinates).max() else panic("no points")
+  widest = ((i128(1) << 64) - 3) / max(highest, 1)
+  step = [widest, 1 << 32, 1 << 58][rng.below(3)]
+  for edit block in large.blocks {
+    for edit n in block.coordinates { n = Int(step * n + Int.min_value() + 1) }
+    for _ in 0..rng.below(4) {
+      at_random = rng.below(block.coordinates.size)
+      edit n = block.coordinates[at_random]
+      n += if n > 0 { -1 } else { 1 }
+    }
+  }
+
+  large
+}
+
+test "the report agrees with the model on huge coordinates" (warp: Warp, seed: Int) {
+  set_time_limit(120s)
+  (mesh, tags) = random_case(warp, seed)
+  _ = expect_agreement(magnified(mesh, seed), tags)
+}
+
 test "the random meshes have every kind of face, and every note" {
   var seen = List<Text>()
   for warp in Warp.all {
