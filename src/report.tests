@@ -75,6 +75,45 @@ fn expect_order(rows: [List<Str>]) {
   expect places.is_sorted()
 }
 
+// Faces side by side are in one region if they have the same description, and the same mapping.
+fn region_key(row: [Str]) -> Text {
+  if row[0] != "connected" { return description(row) }
+  "{description(row)} {row[12..].join(" ")} {follow(row, [0, 0, 0])}"
+}
+
+fn region_of(start: Outer, keys: Map<Outer, Text>) -> Set<Outer> {
+  var region = Set.of([start]), waiting: List<Outer> = [start]
+  while waiting.pop() is some(face) {
+    for (axis, step) in [(0, -1), (0, 1), (1, -1), (1, 1), (2, -1), (2, 1)] {
+      var next = copy face
+      next.low[axis] += step
+      if keys.get(next) == keys.get(start) and region.add(next) { waiting.push(next) }
+    }
+  }
+
+  region
+}
+
+fn is_rectangle(faces: [Outer]) -> Bool {
+  widths = [0, 1, 2].map(axis => Set.of(faces.map(face => face.low[axis])).size)
+  widths[0] * widths[1] * widths[2] == faces.size
+}
+
+// A region that's a rectangle is one row, unless it's folded onto itself.
+fn expect_whole_rectangles(rows: [List<Str>]) {
+  var keys = Map<Outer, Text>()
+  for row in rows {
+    for face in read_range(row[1..6]).faces() { keys[face] = region_key(row) }
+  }
+
+  for row in rows {
+    faces = read_range(row[1..6]).faces()
+    region = region_of(faces[0], keys)
+    is_folded = row[0] == "connected" and region.has(read_range(row[7..12]).faces()[0])
+    if is_rectangle(region.keys()) and not is_folded { expect faces.size == region.size }
+  }
+}
+
 fn expect_agreement(mesh: Grid, tags: [Tag]) -> Map<Outer, Text> {
   read = meshes.read_grid(as_plot3d(mesh))
   found = Survey(read, labels.parse(tags.map(tag => label_line(mesh, tag)).join("\n"), read))
@@ -94,6 +133,7 @@ fn expect_agreement(mesh: Grid, tags: [Tag]) -> Map<Outer, Text> {
 
   expect kinds == model.describe_all(mesh, tags)
   expect_order(rows)
+  expect_whole_rectangles(rows)
   expect found.has_faults() == kinds.any((_, kind) => is_fault(kind))
   counts = all_kinds.map(kind => "{kinds.count((_, each) => each.starts_with(kind))} {kind}")
   expect printed.ends_with("# {kinds.size} outer faces: {counts.join(", ")}\n")
@@ -212,4 +252,23 @@ test "an O-grid and a C-grid agree with the model, however they're turned" {
   block =
     meshes.turned(each(meshes.o_grid(), meshes.c_grid()), meshes.all_transforms()[each(0..48)])
   _ = expect_agreement(Grid { blocks: [block] }, [])
+}
+
+// A slab whose kmin has two rectangles of points, both 3 by 4, that are made to coincide.
+fn seamed(start: [Int; 2], is_swapped: Bool, flips_i: Bool, flips_j: Bool) -> Grid {
+  slab = meshes.block(at(9, 9, 2), (i, j, k) => {
+    (u, v) = if is_swapped { (j - start[1], i - start[0]) } else { (i - start[0], j - start[1]) }
+    if k == 1 and 0 <= u <= 2 and 0 <= v <= 3 {
+      point(if flips_i { 3 - u } else { 1 + u }, if flips_j { 5 - v } else { 2 + v }, 1)
+    } else {
+      point(i, j, k)
+    }
+  })
+
+  Grid { blocks: [slab] }
+}
+
+test "two rectangles of one side join in one patch, wherever they are and however they meet" {
+  start = each([5, 1], [5, 2], [6, 3], [5, 6], [1, 6], [2, 6])
+  _ = expect_agreement(seamed(start, each(false, true), each(false, true), each(false, true)), [])
 }

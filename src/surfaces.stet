@@ -84,6 +84,13 @@ pub fn Patch.face_count(self) -> Int { @width() * @height() }
 
 fn Patch.extent(self, axis: Axis) -> Int { @high.along(axis) - @low.along(axis) }
 
+// The points along the edge where the rows start, and along the one where they end.
+pub fn Patch.first_edge(self) -> Patch {
+  Patch { ..self, high: @high.moved(@surface.side.up, -@height()) }
+}
+
+pub fn Patch.last_edge(self) -> Patch { Patch { ..self, low: @index_at(0, @height()) } }
+
 // Columns and rows count from 0.
 pub fn Patch.index_at(self, column: Int, row: Int) -> Index {
   @low.moved(@surface.side.across, column).moved(@surface.side.up, row)

@@ -52,7 +52,29 @@ fn gather(mesh: Grid, labeling: Labels) -> Survey {
     }
   }
 
-  survey
+  Survey { connections: rejoined(survey.connections), findings: survey.findings }
+}
+
+// If two rectangles in the same rows of a side meet by a half turn, the first rows of both count as
+// near ends. This makes them one connection again, by extending the first over the second's far
+// end.
+fn rejoined(parts: [Connection]) -> List<Connection> {
+  var joined = List<Connection>(), by_last_edge = Map<Connection, Int>()
+  for part in parts {
+    if part.donor == part.patch.surface {
+      far = part.reversed()
+      if by_last_edge.swap_remove(Connection { ..far, patch: far.patch.first_edge() }) is some(at) {
+        joined[at].patch.high = far.patch.high
+        continue
+      }
+
+      by_last_edge[Connection { ..part, patch: part.patch.last_edge() }] = joined.size
+    }
+
+    joined.push(part)
+  }
+
+  joined
 }
 
 pub fn Survey.has_faults(self) -> Bool { @findings.any(finding => finding.status is :faulty(_)) }
@@ -72,7 +94,7 @@ fn entry_for(face: Face, take verdict: Verdict) -> Entry {
 }
 
 // Where a side meets itself, the mapping counts before the position, so that a whole patch is at
-// the same end. The position only decides for a fold, whose mapping is its own inverse.
+// the same end. The position only decides for a mapping that's its own inverse, such as a fold.
 fn rank(face: Face, mapping: Mapping) -> [Int; 8] {
   image = mapping.follow(Index { i: 0, j: 0, k: 0 })
   low = face.low

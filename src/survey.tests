@@ -62,6 +62,16 @@ test "a side that meets itself upside down is one patch, however it's turned" {
   expect found.map(((near, _)) => near.face_count()) == [2]
 }
 
+test "a side that meets itself by a half turn is one patch, however it's turned" {
+  rows = each(2, 3)
+  band = meshes.block(at(5, 2, rows + 1), (i, j, k) => {
+    if j == 1 and i >= 4 { point(6 - i, 1, rows + 2 - k) } else { point(i, j + Int(i == 3) * 5, k) }
+  })
+
+  found = ends([meshes.turned(band, meshes.all_transforms()[each(0..48)])])
+  expect found.map(((near, _)) => near.face_count()) == [rows]
+}
+
 test "around a polar axis, the axis is collapsed and the triangles beside it connect" {
   disc = meshes.block(at(5, 2, 2), (i, j, k) => {
     (x, y) = [(1, 0), (0, 1), (-1, 0), (0, -1), (1, 0)][i - 1]
