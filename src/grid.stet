@@ -1,5 +1,5 @@
 // The mesh as it's given: blocks, each a three-dimensional array of points.
-import ./indices { Index }
+import ./indices { ExactIndex, Index }
 
 pub data Point { x: Int, y: Int, z: Int }
 
@@ -12,6 +12,8 @@ pub data Block { last: Index, coordinates: List<Int> }
 
 // Returns none if the count is too large for an Int.
 pub fn coordinate_count(last: Index) -> Int? {
+  claim if result is some(count) { count == 3 * last.i * last.j * last.k }
+
   layer = try last.i.checked_mul(last.j)
   points = try layer.checked_mul(last.k)
   points.checked_mul(3)
@@ -21,12 +23,40 @@ pub fn Block.has(self, index: Index) -> Bool {
   1 <= index.i <= @last.i and 1 <= index.j <= @last.j and 1 <= index.k <= @last.k
 }
 
+// Plot3D's layout: where a point's x (0), y (1) or z (2) is among its block's coordinates.
+spec fn Block.place_of(self, index: ExactIndex, part: Int) -> Int {
+  (index.i - 1)
+    + (index.j - 1) * @last.i
+    + (index.k - 1) * @last.i * @last.j
+    + part * @last.i * @last.j * @last.k
+}
+
+pub spec fn Block.point_at(self, index: ExactIndex) -> Point {
+  opaque
+
+  Point {
+    x: @coordinates.get(@place_of(index, 0)) else 0,
+    y: @coordinates.get(@place_of(index, 1)) else 0,
+    z: @coordinates.get(@place_of(index, 2)) else 0,
+  }
+}
+
 pub fn Block.point(self, index: Index) -> Point {
   require @has(index)
+  claim result == @point_at(index.exact())
+  claim never panics
 
   at = ((index.k - 1) * @last.j + index.j - 1) * @last.i + index.i - 1
   count = @coordinates.size / 3
   Point { x: @coordinates[at], y: @coordinates[count + at], z: @coordinates[2 * count + at] }
+}
+
+// No number in the file stands for two points, or for two of a point's coordinates.
+pub proof fn points_share_no_number(block: Block, a: Index, b: Index, part_a: Int, part_b: Int) {
+  require block.has(a), block.has(b), 0 <= part_a < 3, 0 <= part_b < 3
+  claim if block.place_of(a.exact(), part_a) == block.place_of(b.exact(), part_b) {
+    a == b and part_a == part_b
+  }
 }
 
 pub data Grid { blocks: List<Block> }

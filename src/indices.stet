@@ -5,6 +5,11 @@ pub type Axis = i | j | k
 // A position in a block. A block's first point is at (1, 1, 1), as in Plot3D and CGNS.
 pub data Index { i: Int, j: Int, k: Int }
 
+// An index as claims see it. Its numbers have no limit, so a claim that uses it can't overflow.
+pub spec data ExactIndex { i: Int, j: Int, k: Int }
+
+pub spec fn Index.exact(self) -> ExactIndex { ExactIndex { i: @i, j: @j, k: @k } }
+
 pub fn Index.along(self, axis: Axis) -> Int {
   match axis {
     :i => @i
