@@ -63,3 +63,7 @@ pub data Grid { blocks: List<Block> }
 
 // Blocks are numbered from 1.
 pub fn Grid.block(self, number: Int) -> read Block { @blocks[number - 1] }
+
+pub spec fn Grid.point_at(self, block: Int, index: ExactIndex) -> Point {
+  @blocks.get(block - 1)?.point_at(index) else Point { x: 0, y: 0, z: 0 }
+}

@@ -1,6 +1,6 @@
 // The outside of a block: its six sides, their cell faces, and rectangles of those faces.
 import ./grid { Grid }
-import ./indices { Axis, Direction, Index }
+import ./indices { Axis, Direction, ExactIndex, Index }
 import ./quads { Quad }
 
 // A side's faces are in rows that run along `across`, and the rows are stacked along `up`.
@@ -18,16 +18,37 @@ pub fn Side.outward(self) -> Direction { Direction { axis: @normal, is_reversed:
 // One side of one block.
 pub data Surface { block: Int, side: Side }
 
+pub spec fn Surface.is_in(self, mesh: Grid) -> Bool { 1 <= @block <= mesh.blocks.size }
+
 pub fn all(mesh: Grid) -> List<Surface> {
+  claim every surface: Surface { result.count_of(surface) == Int(surface.is_in(mesh)) }
+
   var surfaces = List<Surface>()
-  for block in 1..=mesh.blocks.size {
-    for side in Side.all { surfaces.push(Surface { block, side }) }
+  for done in 0..mesh.blocks.size {
+    invariant every surface: Surface {
+      surfaces.count_of(surface) == Int(1 <= surface.block <= done)
+    }
+
+    for n, side in Side.all {
+      invariant every surface: Surface {
+        surfaces.count_of(surface) == Int(
+          1 <= surface.block <= done or (surface.block == done + 1 and Int(surface.side) < n)
+        )
+      }
+
+      surfaces.push(Surface { block: done + 1, side })
+    }
   }
 
   surfaces
 }
 
 pub fn Surface.whole(self, mesh: Grid) -> Patch {
+  claim result.surface == self and result.is_outer(mesh)
+  claim every face: Face {
+    result.has_face(face) == (face.surface == self and face.is_outer(mesh))
+  }
+
   first = Index { i: 1, j: 1, k: 1 }
   last = mesh.block(@block).last
   depth = last.along(@side.normal) - 1
@@ -41,6 +62,34 @@ pub fn Surface.whole(self, mesh: Grid) -> Patch {
 // An outer cell face. `low` is the corner that has the lowest indices.
 pub data Face { surface: Surface, low: Index }
 
+// Whether this is a cell's face, on the outside of one of the grid's blocks.
+pub spec fn Face.is_outer(self, mesh: Grid) -> Bool {
+  if not @surface.is_in(mesh) { return false }
+  side = @surface.side
+  last = mesh.blocks[@surface.block - 1].last
+  @low.along(side.normal) == (if side.is_max { last.along(side.normal) } else { 1 })
+    and 1 <= @low.along(side.across) < last.along(side.across)
+    and 1 <= @low.along(side.up) < last.along(side.up)
+}
+
+// The corners are numbered from 0 to 3, in order around the edge.
+pub spec fn Face.corner(self, number: Int) -> ExactIndex {
+  side = @surface.side
+  @low.exact().moved(side.across, Int(number is 1 | 2)).moved(side.up, Int(number is 2 | 3))
+}
+
+pub spec fn Face.shape(self, mesh: Grid) -> Quad {
+  block = @surface.block
+  Quad {
+    corners: [
+      mesh.point_at(block, @corner(0)),
+      mesh.point_at(block, @corner(1)),
+      mesh.point_at(block, @corner(2)),
+      mesh.point_at(block, @corner(3)),
+    ],
+  }
+}
+
 pub spec fn Face.has_corner(self, index: Index) -> Bool {
   side = @surface.side
   index.along(side.normal) == @low.along(side.normal)
@@ -51,6 +100,7 @@ pub spec fn Face.has_corner(self, index: Index) -> Bool {
 // The corners come in order around the edge.
 pub fn Face.corners(self) -> [Index; 4] {
   claim every index: Index { result.has(index) == @has_corner(index) }
+  claim every number in 0..4 { result[number].exact() == @corner(number) }
 
   side = @surface.side
   next = @low.moved(side.across, 1)
@@ -58,6 +108,8 @@ pub fn Face.corners(self) -> [Index; 4] {
 }
 
 pub fn Face.quad(self, mesh: Grid) -> Quad {
+  claim result == @shape(mesh)
+
   block = mesh.block(@surface.block)
   [a, b, c, d] = @corners()
   Quad { corners: [block.point(a), block.point(b), block.point(c), block.point(d)] }
@@ -66,6 +118,25 @@ pub fn Face.quad(self, mesh: Grid) -> Quad {
 // The rectangle of faces between two points of a side.
 pub data Patch { surface: Surface, low: Index, high: Index }
   where low.i <= high.i, low.j <= high.j, low.k <= high.k
+
+// Whether the patch lies on its side of a block of the grid.
+pub spec fn Patch.is_outer(self, mesh: Grid) -> Bool {
+  if not @surface.is_in(mesh) { return false }
+  block = mesh.blocks[@surface.block - 1]
+  side = @surface.side
+  block.has(@low)
+    and block.has(@high)
+    and @low.along(side.normal) == @high.along(side.normal)
+    and @low.along(side.normal) == if side.is_max { block.last.along(side.normal) } else { 1 }
+}
+
+pub spec fn Patch.has_face(self, face: Face) -> Bool {
+  side = @surface.side
+  face.surface == @surface
+    and face.low.along(side.normal) == @low.along(side.normal)
+    and @low.along(side.across) <= face.low.along(side.across) < @high.along(side.across)
+    and @low.along(side.up) <= face.low.along(side.up) < @high.along(side.up)
+}
 
 pub spec fn Patch.has(self, index: Index) -> Bool {
   @low.i <= index.i <= @high.i and @low.j <= index.j <= @high.j and @low.k <= index.k <= @high.k
@@ -100,10 +171,33 @@ pub fn Patch.face_at(self, column: Int, row: Int) -> Face {
   Face { surface: @surface, low: @index_at(column, row) }
 }
 
+pub spec fn Patch.column_of(self, face: Face) -> Int {
+  face.low.along(@surface.side.across) - @low.along(@surface.side.across)
+}
+
+pub spec fn Patch.row_of(self, face: Face) -> Int {
+  face.low.along(@surface.side.up) - @low.along(@surface.side.up)
+}
+
 pub fn Patch.faces(self) -> List<Face> {
+  claim every face: Face { result.count_of(face) == Int(@has_face(face)) }
+
   var faces = List<Face>()
   for row in 0..@height() {
-    for column in 0..@width() { faces.push(@face_at(column, row)) }
+    invariant every face: Face {
+      faces.count_of(face) == Int(@has_face(face) and @row_of(face) < row)
+    }
+
+    for column in 0..@width() {
+      invariant every face: Face {
+        faces.count_of(face) == Int(
+          @has_face(face)
+            and (@row_of(face) < row or (@row_of(face) == row and @column_of(face) < column))
+        )
+      }
+
+      faces.push(@face_at(column, row))
+    }
   }
 
   faces
