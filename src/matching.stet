@@ -3,27 +3,115 @@ import ./grid { Grid, Point }
 import ./indices { Direction, Index, Mapping, Transform }
 import ./surfaces { Face }
 
+spec fn is_real(mesh: Grid, face: Face) -> Bool {
+  face.is_outer(mesh) and not face.shape(mesh).is_degenerate()
+}
+
+// Whether two different outer faces, neither of them collapsed, have the same four corners.
+pub spec fn coincide(mesh: Grid, face: Face, other: Face) -> Bool {
+  face != other
+    and is_real(mesh, face)
+    and is_real(mesh, other)
+    and is_permutation(face.shape(mesh).corners, other.shape(mesh).corners)
+}
+
+pub spec fn is_alone(mesh: Grid, face: Face) -> Bool {
+  every other: Face { not coincide(mesh, face, other) }
+}
+
+pub spec fn is_only_neighbor(mesh: Grid, face: Face, neighbor: Face) -> Bool {
+  coincide(mesh, face, neighbor)
+    and every other: Face { other == neighbor or not coincide(mesh, face, other) }
+}
+
 // Every outer face that isn't collapsed, filed under its four corners.
 pub type Census { by_corners: Map<[Point; 4], List<Face>> }
 
+spec fn Census.times_filed(self, key: [Point; 4], face: Face) -> Int {
+  if @by_corners.get(key) is some(group) { group.count_of(face) } else { 0 }
+}
+
+spec fn belongs_under(mesh: Grid, key: [Point; 4], face: Face) -> Bool {
+  is_real(mesh, face) and face.shape(mesh).has_key(key)
+}
+
+pub spec fn Census.is_complete(self, mesh: Grid) -> Bool {
+  every key: [Point; 4] {
+    every face: Face {
+      @times_filed(key, face) == Int(belongs_under(mesh, key, face))
+    }
+  }
+}
+
 pub fn Census.new(mesh: Grid) -> Census {
-  var by_corners = Map<[Point; 4], List<Face>>()
-  for surface in surfaces.all(mesh) {
-    for face in surface.whole(mesh).faces() {
-      quad = face.quad(mesh)
-      if not quad.is_collapsed() { by_corners.get_or_insert(quad.key(), []).push(face) }
+  claim result.is_complete(mesh)
+
+  var census = Census { by_corners: Map() }
+  sides = surfaces.all(mesh)
+  for done, surface in sides {
+    invariant every key: [Point; 4] {
+      every face: Face {
+        census.times_filed(key, face)
+          == if belongs_under(mesh, key, face) { sides[..done].count_of(face.surface) } else { 0 }
+      }
+    }
+
+    census.file(mesh, surface.whole(mesh).faces())
+  }
+
+  census
+}
+
+fn Census.file(edit self, mesh: Grid, faces: [Face]) {
+  proved require every face in faces { face.is_outer(mesh) }
+  claim every key: [Point; 4] {
+    every face: Face {
+      @times_filed(key, face)
+        == (old self).times_filed(key, face)
+          + if belongs_under(mesh, key, face) { faces.count_of(face) } else { 0 }
     }
   }
 
-  Census { by_corners }
+  for done, next in faces {
+    invariant every key: [Point; 4] {
+      every face: Face {
+        @times_filed(key, face)
+          == (old self).times_filed(key, face)
+            + if belongs_under(mesh, key, face) { faces[..done].count_of(face) } else { 0 }
+      }
+    }
+
+    quad = next.quad(mesh)
+    if not quad.is_collapsed() { @by_corners.get_or_insert(quad.key(), []).push(next) }
+  }
 }
 
 // The other faces that have the same four corners as a face. Of several, it gives the first.
 pub type Neighbors = nobody | one(Face) | several(first: Face, count: Int)
 
 pub fn Census.neighbors(self, mesh: Grid, face: Face) -> Neighbors {
-  group = @by_corners.get(face.quad(mesh).key()) else panic("a collapsed face has no neighbors")
+  proved require @is_complete(mesh) and is_real(mesh, face)
+  claim match result {
+    :nobody => is_alone(mesh, face)
+    :one(neighbor) => is_only_neighbor(mesh, face, neighbor)
+    :several(first, _) => coincide(mesh, face, first) and not is_only_neighbor(mesh, face, first)
+  }
+
+  key = face.quad(mesh).key()
+  group = @by_corners.get(key) else panic("a collapsed face has no neighbors")
+  prove every other: Face { group.count_of(other) == @times_filed(key, other) }
+  prove every other: Face {
+    group.count_of(other) == Int(other == face or coincide(mesh, face, other))
+  }
+
   first = group.first_where(other => other != face) else return :nobody
+  prove if group.size > 2 {
+    [0, 1, 2].any(n => group[n] != first and coincide(mesh, face, group[n]))
+  } by {
+    prove group[0] != group[1] and group[0] != group[2] and group[1] != group[2]
+    prove group.has(group[0]) and group.has(group[1]) and group.has(group[2])
+  }
+
   if group.size == 2 { :one(first) } else { :several(first, group.size - 1) }
 }
 

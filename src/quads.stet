@@ -82,9 +82,14 @@ proof fn parallel_in_a_plane(
   prove wz * (ux * vy - uy * vx) == 0
 }
 
+pub spec fn Quad.has_key(self, key: [Point; 4]) -> Bool {
+  is_permutation(key, @corners) and key.is_sorted()
+}
+
 // Two faces have the same key just when they have the same four corners, in any order.
 pub fn Quad.key(self) -> [Point; 4] {
   claim is_permutation(result, @corners) and result.is_sorted()
+  claim every key: [Point; 4] { @has_key(key) == (key == result) }
 
   var sorted = @corners
   sorted.sort()

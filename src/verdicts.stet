@@ -18,6 +18,7 @@ pub type Fault =
   | label_on_join(name: Text, neighbor: Surface)  // The label may be on either face.
 
 pub fn judge(mesh: Grid, census: Census, labeling: Labels, face: Face) -> Verdict {
+  proved require census.is_complete(mesh) and face.is_outer(mesh)
   claim (result is :unconnected(:collapsed)) == face.quad(mesh).is_collapsed()
 
   // A connection never passes through a wall, or leaves out a third face.
