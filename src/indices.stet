@@ -38,6 +38,10 @@ pub data Direction { axis: Axis, is_reversed: Bool }
 
 pub fn Direction.opposite(self) -> Direction { Direction { ..self, is_reversed: not @is_reversed } }
 
+pub spec fn ExactIndex.stepped(self, direction: Direction, steps: Int) -> ExactIndex {
+  @moved(direction.axis, if direction.is_reversed { -steps } else { steps })
+}
+
 pub fn Index.stepped(self, direction: Direction, steps: Int = 1) -> Index {
   @moved(direction.axis, if direction.is_reversed { -steps } else { steps })
 }
@@ -72,10 +76,35 @@ pub type Mapping { pub readonly transform: Transform, offset: Index }
 
 pub Mapping is Equal
 
+// How far along `axis` some steps in this direction go.
+spec fn Direction.share(self, axis: Axis, steps: Int) -> Int {
+  if @axis != axis { 0 } else if @is_reversed { -steps } else { steps }
+}
+
+// One row of the transform, written as a matrix as in CGNS, times an index.
+spec fn Transform.row_times(self, axis: Axis, index: ExactIndex) -> Int {
+  @i.share(axis, index.i) + @j.share(axis, index.j) + @k.share(axis, index.k)
+}
+
+pub spec fn Mapping.image(self, index: ExactIndex) -> ExactIndex {
+  ExactIndex {
+    i: @offset.i + @transform.row_times(:i, index),
+    j: @offset.j + @transform.row_times(:j, index),
+    k: @offset.k + @transform.row_times(:k, index),
+  }
+}
+
+pub spec fn Mapping.is_inverse_of(self, other: Mapping) -> Bool {
+  every index: ExactIndex {
+    @image(other.image(index)) == index and other.image(@image(index)) == index
+  }
+}
+
 // Returns the mapping with this transform that takes `from` to `to`.
 pub fn Mapping.new(transform: Transform, from: Index, to: Index) -> Mapping {
   claim result.transform == transform
   claim result.follow(from) == to
+  claim result.image(from.exact()) == to.exact()
 
   turned = Mapping { transform, offset: zero }.follow(from)
   Mapping {
@@ -91,7 +120,15 @@ pub fn Mapping.follow(self, index: Index) -> Index {
     .stepped(@transform.k, index.k)
 }
 
-pub fn Mapping.inverse(self) -> Mapping { Mapping.new(@transform.inverse(), @offset, zero) }
+pub fn Mapping.inverse(self) -> Mapping {
+  claim result.is_inverse_of(self)
+
+  Mapping.new(@transform.inverse(), @offset, zero)
+}
+
+pub proof fn follow_gives_the_image(mapping: Mapping, index: Index) {
+  claim if mapping.follow(index) returns image { image.exact() == mapping.image(index.exact()) }
+}
 
 pub proof fn inverse_undoes(mapping: Mapping, index: Index) {
   claim mapping.inverse().follow(mapping.follow(index)) == index

@@ -1,6 +1,9 @@
 // Finds the faces that coincide, and how the indices of one map onto the other's.
+part proofs/matching
+
 import ./grid { Grid, Point }
 import ./indices { Direction, Index, Mapping, Transform }
+import ./quads { Quad }
 import ./surfaces { Face }
 
 spec fn is_real(mesh: Grid, face: Face) -> Bool {
@@ -115,14 +118,44 @@ pub fn Census.neighbors(self, mesh: Grid, face: Face) -> Neighbors {
   if group.size == 2 { :one(first) } else { :several(first, group.size - 1) }
 }
 
+// Whether the mapping takes the face's corners to the neighbor's, and a step out of the face's
+// block to a step into the neighbor's.
+pub spec fn lays_on(face: Face, neighbor: Face, mapping: Mapping) -> Bool {
+  start = face.corner(0)
+  (every n in 0..4 {
+    any m in 0..4 { mapping.image(face.corner(n)) == neighbor.corner(m) }
+  })
+    and mapping.image(start.stepped(face.surface.side.outward(), 1))
+      == mapping.image(start).stepped(neighbor.surface.side.outward(), -1)
+}
+
+// Whether each corner has exactly the coordinates of the donor's point that it's mapped to.
+pub spec fn keeps_corners(mesh: Grid, face: Face, donor: Int, mapping: Mapping) -> Bool {
+  every n in 0..4 {
+    mesh.point_at(face.surface.block, face.corner(n))
+      == mesh.point_at(donor, mapping.image(face.corner(n)))
+  }
+}
+
+pub spec fn is_link(mesh: Grid, face: Face, neighbor: Face, mapping: Mapping) -> Bool {
+  lays_on(face, neighbor, mapping) and keeps_corners(mesh, face, neighbor.surface.block, mapping)
+}
+
 // Returns the mapping that lays `face` on `neighbor`, corner for corner. There's none if the two
 // have the same corners but join them by different edges. There can't be two, since only a
 // collapsed face looks the same when it's turned or flipped.
 pub fn link(mesh: Grid, face: Face, neighbor: Face) -> Mapping? {
   claim if result is some(mapping) { corners_agree(mesh, face, neighbor.surface.block, mapping) }
+  claim if result is some(mapping) { is_link(mesh, face, neighbor, mapping) }
+  claim (result is not none) == face.shape(mesh).has_same_edges(neighbor.shape(mesh))
 
-  for placement in Placement.all {
+  spec (here, there) = (face.shape(mesh), neighbor.shape(mesh))
+  proof placements_are_complete(here, there)
+  for tried, placement in Placement.all {
+    invariant every other: Placement { Int(other) >= tried or not other.fits(here, there) }
+
     mapping = placement.mapping(face, neighbor)
+    prove keeps_corners(mesh, face, neighbor.surface.block, mapping) == placement.fits(here, there)
     if corners_agree(mesh, face, neighbor.surface.block, mapping) { return mapping }
   }
 
@@ -130,6 +163,7 @@ pub fn link(mesh: Grid, face: Face, neighbor: Face) -> Mapping? {
 }
 
 pub fn corners_agree(mesh: Grid, face: Face, donor: Int, mapping: Mapping) -> Bool {
+  claim result == keeps_corners(mesh, face, donor, mapping)
   claim if result {
     every index: Index {
       if face.has_corner(index) {
@@ -157,7 +191,30 @@ table Placement     | is_swapped: Bool | reverses_across: Bool | reverses_up: Bo
   transposed_back   | true             | true                  | true
 }
 
+// The number of the second face's corner that each of the first's is laid on.
+spec fn Placement.corners(self) -> [Int; 4] {
+  match self {
+    :aligned => [0, 1, 2, 3]
+    :flipped_across => [1, 0, 3, 2]
+    :flipped_up => [3, 2, 1, 0]
+    :half_turn => [2, 3, 0, 1]
+    :transposed => [0, 3, 2, 1]
+    :quarter_turn => [3, 0, 1, 2]
+    :quarter_turn_back => [1, 2, 3, 0]
+    :transposed_back => [2, 1, 0, 3]
+  }
+}
+
+spec fn Placement.fits(self, here: Quad, there: Quad) -> Bool {
+  every n in 0..4 { here.corners[n] == there.corners[@corners()[n]] }
+}
+
 fn Placement.mapping(self, face: Face, neighbor: Face) -> Mapping {
+  claim lays_on(face, neighbor, result)
+  claim every n in 0..4 {
+    result.image(face.corner(n)) == neighbor.corner(@corners()[n])
+  }
+
   claim every index: Index {
     if face.has_corner(index) and result.follow(index) returns image { neighbor.has_corner(image) }
   }

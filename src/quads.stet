@@ -82,6 +82,15 @@ proof fn parallel_in_a_plane(
   prove wz * (ux * vy - uy * vx) == 0
 }
 
+// Whether the other face has the same corners in the same order, starting anywhere and going
+// either way around.
+pub spec fn Quad.has_same_edges(self, other: Quad) -> Bool {
+  any start in 0..4 {
+    (every n in 0..4 { @corners[n] == other.corners[(start + n) % 4] })
+      or (every n in 0..4 { @corners[n] == other.corners[(start + 4 - n) % 4] })
+  }
+}
+
 pub spec fn Quad.has_key(self, key: [Point; 4]) -> Bool {
   is_permutation(key, @corners) and key.is_sorted()
 }
