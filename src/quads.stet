@@ -25,7 +25,7 @@ pub spec fn Quad.is_degenerate(self) -> Bool {
 }
 
 // A face's area, as a vector, is half of the cross product of its diagonals.
-spec fn Quad.has_area(self) -> Bool {
+pub spec fn Quad.has_area(self) -> Bool {
   [a, b, c, d] = @corners
   (c.x - a.x) * (d.y - b.y) != (c.y - a.y) * (d.x - b.x)
     or (c.y - a.y) * (d.z - b.z) != (c.z - a.z) * (d.y - b.y)
@@ -43,6 +43,10 @@ pub fn Quad.is_collapsed(self) -> Bool {
   [a, b, c, d] = @corners
   proof two_points_fix_a_line(a, b, c, d)
   a == c or b == d or (is_on_line(b, a, c) and is_on_line(d, a, c))
+}
+
+pub proof fn area_is_not_degenerate(quad: Quad) {
+  claim if quad.has_area() { not quad.is_degenerate() }
 }
 
 proof fn two_points_fix_a_line(a: Point, b: Point, c: Point, d: Point) {

@@ -1,8 +1,11 @@
 // Decides what becomes of one outer face.
+part proofs/verdicts
+
 import ./grid { Grid }
 import ./indices { Mapping }
 import ./labels { Labels }
-import ./matching { Census }
+import ./matching { Census, coincide, is_alone, is_link, is_only_neighbor }
+import ./quads
 import ./surfaces { Face, Surface }
 
 pub type Verdict = connected(neighbor: Face, mapping: Mapping) | unconnected(Status)
@@ -17,8 +20,84 @@ pub type Fault =
   | two_labels(Text, Text)
   | label_on_join(name: Text, neighbor: Surface)  // The label may be on either face.
 
+// The rules below only speak of the grid and its labels, and not of how neighbors are found.
+
+pub spec fn should_connect(mesh: Grid, labeling: Labels, face: Face, neighbor: Face) -> Bool {
+  is_only_neighbor(mesh, face, neighbor)
+    and face.shape(mesh).has_same_edges(neighbor.shape(mesh))
+    and labeling.of(face) is :unlabeled
+    and labeling.of(neighbor) is :unlabeled
+}
+
+// Whether the face has one label, and either no neighbor or the other side of a thin wall.
+spec fn is_boundary(mesh: Grid, labeling: Labels, face: Face) -> Bool {
+  labeling.of(face) is :one(label)
+    and (is_alone(mesh, face) or any neighbor: Face {
+      is_only_neighbor(mesh, face, neighbor)
+        and label.is_thin
+        and labeling.of(neighbor) is :one(other)
+        and other.is_thin
+    })
+}
+
+pub spec fn is_sound(mesh: Grid, labeling: Labels, face: Face) -> Bool {
+  face.shape(mesh).is_degenerate()
+    or is_boundary(mesh, labeling, face)
+    or any neighbor: Face { should_connect(mesh, labeling, face, neighbor) }
+}
+
+spec fn Fault.fits(self, mesh: Grid, labeling: Labels, face: Face) -> Bool {
+  match self {
+    :unmatched => is_alone(mesh, face) and labeling.of(face) is :unlabeled
+    :twisted(surface) => any neighbor: Face {
+      is_only_neighbor(mesh, face, neighbor)
+        and neighbor.surface == surface
+        and not face.shape(mesh).has_same_edges(neighbor.shape(mesh))
+    }
+    :crowded(surface, _) => any first: Face {
+      coincide(mesh, face, first)
+        and first.surface == surface
+        and not is_only_neighbor(mesh, face, first)
+    }
+    :two_labels(_, _) => labeling.of(face) is :several(_, _)
+    :label_on_join(_, surface) => any neighbor: Face {
+      is_only_neighbor(mesh, face, neighbor)
+        and neighbor.surface == surface
+        and not (labeling.of(face) is :unlabeled and labeling.of(neighbor) is :unlabeled)
+    }
+  }
+}
+
+pub spec fn Status.fits(self, mesh: Grid, labeling: Labels, face: Face) -> Bool {
+  match self {
+    :collapsed => face.shape(mesh).is_degenerate()
+    :labeled(name) => not face.shape(mesh).is_degenerate()
+      and is_boundary(mesh, labeling, face)
+      and labeling.of(face) is :one(label)
+      and label.name == name
+    :faulty(fault) => not is_sound(mesh, labeling, face) and fault.fits(mesh, labeling, face)
+  }
+}
+
+pub spec fn Verdict.fits(self, mesh: Grid, labeling: Labels, face: Face) -> Bool {
+  match self {
+    :connected(neighbor, mapping) =>
+      should_connect(mesh, labeling, face, neighbor) and is_link(mesh, face, neighbor, mapping)
+    :unconnected(status) => status.fits(mesh, labeling, face)
+  }
+}
+
 pub fn judge(mesh: Grid, census: Census, labeling: Labels, face: Face) -> Verdict {
   proved require census.is_complete(mesh) and face.is_outer(mesh)
+  claim result.fits(mesh, labeling, face)
+
+  // No join is missed.
+  claim every other: Face {
+    if should_connect(mesh, labeling, face, other) {
+      result is :connected(neighbor, _) and neighbor == other
+    }
+  }
+
   claim (result is :unconnected(:collapsed)) == face.quad(mesh).is_collapsed()
 
   // A connection never passes through a wall, or leaves out a third face.

@@ -1,0 +1,71 @@
+// What follows from the rules for a face.
+part of verdicts
+
+// Faces connect in pairs, so the rules give the same answer from either side.
+pub proof fn neighbor_connects_back(
+  mesh: Grid,
+  labeling: Labels,
+  face: Face,
+  neighbor: Face,
+  there: Mapping,
+  back: Mapping,
+) {
+  require Verdict.connected(neighbor, there).fits(mesh, labeling, face), back.is_inverse_of(there)
+  claim Verdict.connected(face, back).fits(mesh, labeling, neighbor)
+
+  matching.link_leads_back(mesh, face, neighbor, there, back)
+  matching.link_keeps_edges(mesh, neighbor, face, back)
+  prove every other: Face { other == face or not coincide(mesh, neighbor, other) } by {
+    prove other == neighbor or not coincide(mesh, face, other)
+  }
+}
+
+// No other verdict fits the neighbor, so `judge` has to connect it back by the inverse mapping.
+pub proof fn neighbor_has_no_other_verdict(
+  mesh: Grid,
+  labeling: Labels,
+  face: Face,
+  neighbor: Face,
+  there: Mapping,
+  back: Mapping,
+  verdict: Verdict,
+) {
+  require Verdict.connected(neighbor, there).fits(mesh, labeling, face), back.is_inverse_of(there)
+  require verdict.fits(mesh, labeling, neighbor)
+  claim verdict == :connected(face, back)
+
+  neighbor_connects_back(mesh, labeling, face, neighbor, there, back)
+  if verdict is :connected(_, found) { matching.link_is_unique(mesh, neighbor, face, found, back) }
+}
+
+// Air could pass through a face that has an area, no label and no other face on its corners.
+pub proof fn a_hole_is_not_sound(mesh: Grid, labeling: Labels, face: Face) {
+  require face.shape(mesh).has_area(), labeling.of(face) is :unlabeled
+  require every other: Face { not shares_corners(mesh, face, other) }
+  claim not is_sound(mesh, labeling, face)
+
+  quads.area_is_not_degenerate(face.shape(mesh))
+}
+
+// A face may be claimed by one label or by one neighbor, or by both only in a thin wall.
+pub proof fn a_face_claimed_twice_is_not_sound(
+  mesh: Grid,
+  labeling: Labels,
+  face: Face,
+  a: Face,
+  b: Face,
+) {
+  require face.shape(mesh).has_area()
+  require labeling.of(face) is :several(_, _)
+    or (a != b and coincide(mesh, face, a) and coincide(mesh, face, b))
+    or (labeling.of(face) is :one(label) and not label.is_thin and coincide(mesh, face, a))
+  claim not is_sound(mesh, labeling, face)
+
+  quads.area_is_not_degenerate(face.shape(mesh))
+}
+
+spec fn shares_corners(mesh: Grid, face: Face, other: Face) -> Bool {
+  other != face
+    and other.is_outer(mesh)
+    and every corner in face.shape(mesh).corners { other.shape(mesh).corners.has(corner) }
+}
