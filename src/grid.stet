@@ -67,3 +67,10 @@ pub fn Grid.block(self, number: Int) -> read Block { @blocks[number - 1] }
 pub spec fn Grid.point_at(self, block: Int, index: ExactIndex) -> Point {
   @blocks.get(block - 1)?.point_at(index) else Point { x: 0, y: 0, z: 0 }
 }
+
+pub spec fn Grid.has(self, block: Int, index: ExactIndex) -> Bool {
+  @blocks.get(block - 1)?.last is some(last)
+    and 1 <= index.i <= last.i
+    and 1 <= index.j <= last.j
+    and 1 <= index.k <= last.k
+}
