@@ -1,9 +1,31 @@
 // A rectangle of faces that joins another, point for point.
-import ./indices { Index, Mapping }
-import ./surfaces { Patch, Surface }
+part proofs/connections
+
+import ./grid { Grid }
+import ./indices { ExactIndex, Index, Mapping }
+import ./labels { Labels }
+import ./surfaces { Face, Patch, Surface }
+import ./verdicts { Verdict }
 
 // `mapping` takes each index of `patch` to the index of the same point on `donor`.
 pub data Connection { patch: Patch, donor: Surface, mapping: Mapping }
+
+// Whether the patch lies on its side, and the rules connect each of its faces in just this way.
+pub spec fn Connection.fits(self, mesh: Grid, labeling: Labels) -> Bool {
+  @patch.is_outer(mesh) and @patch.has_faces() and every face: Face {
+    if @patch.has_face(face) { verdicts.connects_to(mesh, labeling, face, @donor, @mapping) }
+  }
+}
+
+pub spec fn Connection.is_reverse_of(self, there: Connection) -> Bool {
+  @donor == there.patch.surface
+    and @patch.surface == there.donor
+    and @mapping.is_inverse_of(there.mapping)
+    and @patch.is_between(
+      there.mapping.image(there.patch.low.exact()),
+      there.mapping.image(there.patch.high.exact()),
+    )
+}
 
 pub fn Connection.donor_patch(self) -> Patch {
   Patch.between(@donor, @mapping.follow(@patch.low), @mapping.follow(@patch.high))
@@ -11,6 +33,8 @@ pub fn Connection.donor_patch(self) -> Patch {
 
 // The same connection, as the donor sees it.
 pub fn Connection.reversed(self) -> Connection {
+  claim result.is_reverse_of(self)
+
   Connection { patch: @donor_patch(), donor: @patch.surface, mapping: @mapping.inverse() }
 }
 

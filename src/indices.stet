@@ -10,6 +10,14 @@ pub spec data ExactIndex { i: Int, j: Int, k: Int }
 
 pub spec fn Index.exact(self) -> ExactIndex { ExactIndex { i: @i, j: @j, k: @k } }
 
+pub spec fn ExactIndex.along(self, axis: Axis) -> Int {
+  match axis {
+    :i => @i
+    :j => @j
+    :k => @k
+  }
+}
+
 pub spec fn ExactIndex.moved(self, axis: Axis, steps: Int) -> ExactIndex {
   ExactIndex {
     i: if axis == :i { @i + steps } else { @i },

@@ -20,6 +20,13 @@ pub data Surface { block: Int, side: Side }
 
 pub spec fn Surface.is_in(self, mesh: Grid) -> Bool { 1 <= @block <= mesh.blocks.size }
 
+// Whether this is the index of one of the side's points.
+pub spec fn Surface.has(self, mesh: Grid, index: ExactIndex) -> Bool {
+  mesh.has(@block, index)
+    and index.along(@side.normal)
+      == if @side.is_max { mesh.blocks[@block - 1].last.along(@side.normal) } else { 1 }
+}
+
 pub fn all(mesh: Grid) -> List<Surface> {
   claim every surface: Surface { result.count_of(surface) == Int(surface.is_in(mesh)) }
 
@@ -138,8 +145,15 @@ pub spec fn Patch.has_face(self, face: Face) -> Bool {
     and @low.along(side.up) <= face.low.along(side.up) < @high.along(side.up)
 }
 
+pub spec fn Patch.has_faces(self) -> Bool { @has_face(Face { surface: @surface, low: @low }) }
+
 pub spec fn Patch.has(self, index: Index) -> Bool {
   @low.i <= index.i <= @high.i and @low.j <= index.j <= @high.j and @low.k <= index.k <= @high.k
+}
+
+pub spec fn Patch.is_between(self, a: ExactIndex, b: ExactIndex) -> Bool {
+  @low.exact() == ExactIndex { i: min(a.i, b.i), j: min(a.j, b.j), k: min(a.k, b.k) }
+    and @high.exact() == ExactIndex { i: max(a.i, b.i), j: max(a.j, b.j), k: max(a.k, b.k) }
 }
 
 // Returns the patch that has these two points as opposite corners.

@@ -7,15 +7,28 @@ import ./labels { Labels }
 import ./matching { Census }
 import ./surfaces { Face, Patch, Surface }
 import ./tiling
-import ./verdicts { Status, Verdict }
+import ./verdicts { Status }
 
 // A patch that isn't connected.
 pub data Finding { patch: Patch, status: Status }
 
+spec fn Finding.fits(self, mesh: Grid, labeling: Labels) -> Bool {
+  @patch.is_outer(mesh) and @patch.has_faces() and every face: Face {
+    if @patch.has_face(face) { @status.fits(mesh, labeling, face) }
+  }
+}
+
 // Each connection is listed once, and accounts for the faces at both of its ends.
 pub data Survey { connections: List<Connection>, findings: List<Finding> }
 
+// Whether every patch lies on its side, and has its faces' verdict.
+spec fn Survey.fits(self, mesh: Grid, labeling: Labels) -> Bool {
+  (every connection in @connections { connection.fits(mesh, labeling) })
+    and every finding in @findings { finding.fits(mesh, labeling) }
+}
+
 pub fn Survey.new(mesh: Grid, labeling: Labels) -> Survey {
+  claim result.fits(mesh, labeling)
   claim result.passes_audit(mesh)
 
   survey = gather(mesh, labeling)
@@ -30,39 +43,102 @@ fn Survey.passes_audit(self, mesh: Grid) -> Bool {
 }
 
 fn gather(mesh: Grid, labeling: Labels) -> Survey {
+  claim result.fits(mesh, labeling)
+
   census = Census(mesh)
   var survey = Survey { connections: [], findings: [] }
   for surface in surfaces.all(mesh) {
-    whole = surface.whole(mesh)
-    rows = List.filled_by(whole.height(), row => {
-      List.filled_by(whole.width(), column => {
-        face = whole.face_at(column, row)
-        entry_for(face, verdicts.judge(mesh, census, labeling, face))
-      })
-    })
+    invariant survey.fits(mesh, labeling)
 
-    for tile in tiling.gather(rows, whole.width()) {
-      low = whole.index_at(tile.left, tile.top)
-      patch = Patch { surface, low, high: whole.index_at(tile.right, tile.bottom) }
-      match rows[tile.top][tile.left] {
-        :near_end(donor, mapping) => survey.connections.push(Connection { patch, donor, mapping })
-        :far_end => {}
-        :unconnected(status) => survey.findings.push(Finding { patch, status })
-      }
+    survey.add_side(mesh, census, labeling, surface.whole(mesh))
+  }
+
+  Survey { connections: rejoined(survey.connections, mesh, labeling), findings: survey.findings }
+}
+
+fn Survey.add_side(edit self, mesh: Grid, census: Census, labeling: Labels, whole: Patch) {
+  proved require census.is_complete(mesh) and whole.is_outer(mesh) and @fits(mesh, labeling)
+  claim @fits(mesh, labeling)
+
+  rows = entries(mesh, census, labeling, whole)
+  for tile in tiling.gather(rows, whole.width()) {
+    invariant @fits(mesh, labeling)
+
+    low = whole.index_at(tile.left, tile.top)
+    patch = Patch { surface: whole.surface, low, high: whole.index_at(tile.right, tile.bottom) }
+    entry = rows[tile.top][tile.left]
+    prove patch.is_outer(mesh) and patch.has_faces()
+    prove every face: Face {
+      if patch.has_face(face) { entry.fits(mesh, labeling, face) }
+    } by {
+      prove whole.has_face(face)
+      prove tile.top <= whole.row_of(face) < tile.bottom
+        and tile.left <= whole.column_of(face) < tile.right
+      prove rows[whole.row_of(face)][whole.column_of(face)] == entry
+    }
+
+    match entry {
+      :near_end(donor, mapping) => @connections.push(Connection { patch, donor, mapping })
+      :far_end => {}
+      :unconnected(status) => @findings.push(Finding { patch, status })
+    }
+  }
+}
+
+// Judges each face of a side, a row at a time.
+fn entries(mesh: Grid, census: Census, labeling: Labels, whole: Patch) -> List<List<Entry>> {
+  proved require census.is_complete(mesh) and whole.is_outer(mesh)
+  claim result.size == whole.height() and every cells in result { cells.size == whole.width() }
+  claim every face: Face {
+    if whole.has_face(face) {
+      result[whole.row_of(face)][whole.column_of(face)].fits(mesh, labeling, face)
     }
   }
 
-  Survey { connections: rejoined(survey.connections), findings: survey.findings }
+  var rows = List<List<Entry>>()
+  for row in 0..whole.height() {
+    invariant rows.size == row and every done in rows { done.size == whole.width() }
+    invariant every face: Face {
+      if whole.has_face(face) and whole.row_of(face) < row {
+        rows[whole.row_of(face)][whole.column_of(face)].fits(mesh, labeling, face)
+      }
+    }
+
+    var cells = List<Entry>()
+    for column in 0..whole.width() {
+      invariant cells.size == column
+      invariant every face: Face {
+        if whole.has_face(face) and whole.row_of(face) == row and whole.column_of(face) < column {
+          cells[whole.column_of(face)].fits(mesh, labeling, face)
+        }
+      }
+
+      cells.push(entry_for(mesh, census, labeling, whole.face_at(column, row)))
+    }
+
+    rows.push(cells)
+  }
+
+  rows
 }
 
 // If two rectangles in the same rows of a side meet by a half turn, the first rows of both count as
 // near ends. This makes them one connection again, by extending the first over the second's far
 // end.
-fn rejoined(parts: [Connection]) -> List<Connection> {
+fn rejoined(parts: [Connection], _mesh: Grid, _labeling: Labels) -> List<Connection> {
+  proved require every part in parts { part.fits(_mesh, _labeling) }
+  claim every connection in result { connection.fits(_mesh, _labeling) }
+
   var joined = List<Connection>(), by_last_edge = Map<Connection, Int>()
   for part in parts {
+    invariant every connection in joined { connection.fits(_mesh, _labeling) }
+    invariant every edge, at in by_last_edge {
+      0 <= at < joined.size and is_last_edge(edge, joined[at])
+    }
+
     if part.donor == part.patch.surface {
       far = part.reversed()
+      proof connections.way_back_fits(_mesh, _labeling, part, far)
       if by_last_edge.swap_remove(Connection { ..far, patch: far.patch.first_edge() }) is some(at) {
         joined[at].patch.high = far.patch.high
         continue
@@ -77,13 +153,37 @@ fn rejoined(parts: [Connection]) -> List<Connection> {
   joined
 }
 
+spec fn is_last_edge(edge: Connection, whole: Connection) -> Bool {
+  Patch { surface, low, high } = whole.patch
+  edge.donor == whole.donor
+    and edge.mapping == whole.mapping
+    and edge.patch.surface == surface
+    and edge.patch.high == high
+    and edge.patch.low.exact() == low.exact()
+      .moved(surface.side.up, high.along(surface.side.up) - low.along(surface.side.up))
+}
+
 pub fn Survey.has_faults(self) -> Bool { @findings.any(finding => finding.status is :faulty(_)) }
 
 // Faces with equal entries are gathered together. Only a connection's near end is gathered, and its
 // far end is the image of that, because two ends gathered apart could be cut up differently.
 type Entry = near_end(donor: Surface, mapping: Mapping) | far_end | unconnected(Status)
 
-fn entry_for(face: Face, take verdict: Verdict) -> Entry {
+spec fn Entry.fits(self, mesh: Grid, labeling: Labels, face: Face) -> Bool {
+  opaque
+
+  match self {
+    :near_end(donor, mapping) => verdicts.connects_to(mesh, labeling, face, donor, mapping)
+    :far_end => true
+    :unconnected(status) => status.fits(mesh, labeling, face)
+  }
+}
+
+fn entry_for(mesh: Grid, census: Census, labeling: Labels, face: Face) -> Entry {
+  proved require census.is_complete(mesh) and face.is_outer(mesh)
+  claim result.fits(mesh, labeling, face)
+
+  verdict = verdicts.judge(mesh, census, labeling, face)
   match take verdict {
     :unconnected(status) => :unconnected(status)
     :connected(neighbor, mapping) => {

@@ -87,6 +87,18 @@ pub spec fn Verdict.fits(self, mesh: Grid, labeling: Labels, face: Face) -> Bool
   }
 }
 
+pub spec fn connects_to(
+  mesh: Grid,
+  labeling: Labels,
+  face: Face,
+  donor: Surface,
+  mapping: Mapping,
+) -> Bool {
+  any neighbor: Face {
+    neighbor.surface == donor and Verdict.connected(neighbor, mapping).fits(mesh, labeling, face)
+  }
+}
+
 pub fn judge(mesh: Grid, census: Census, labeling: Labels, face: Face) -> Verdict {
   proved require census.is_complete(mesh) and face.is_outer(mesh)
   claim result.fits(mesh, labeling, face)
