@@ -61,6 +61,28 @@ fn survey_inputs(options: Options) -> Survey {
 }
 
 fn main() -> u8 {
+  // A valid command line always leads to reading both inputs, unless one is refused.
+  claim after cli.read<Options>(_, _, _, _, _) returned _ {
+    read_grid failed _ or read_labels failed _ or (read_grid returned _ and read_labels returned _)
+  }
+
+  // A refused input ends the run with 2, and no report is made.
+  claim if read_grid failed _ or read_labels failed _ { result == 2 and report.text never called }
+
+  // Otherwise the exit code says whether every outer face is sound, unless the output was lost.
+  claim every read_grid returned mesh {
+    every read_labels returned labeling {
+      result
+        == if io.with_stdout failed _ {
+          3
+        } else if survey.is_all_sound(mesh, labeling) {
+          0
+        } else {
+          1
+        }
+    }
+  }
+
   options = cli.read<Options>("gridmatch", reject_repeats: true) catch e { return cli.report(e) }
   found = survey_inputs(options) catch e {
     return io.report(input_refused, "gridmatch: {system.unquoted_line(e.message)}")

@@ -1,4 +1,6 @@
 // Accounts for every outer face of a grid, in rectangular patches.
+part proofs/survey
+
 import ./audit
 import ./connections { Connection }
 import ./grid { Grid }
@@ -28,16 +30,74 @@ spec fn Survey.fits(self, mesh: Grid, labeling: Labels) -> Bool {
 }
 
 pub fn Survey.new(mesh: Grid, labeling: Labels) -> Survey {
-  claim result.fits(mesh, labeling)
   claim result.passes_audit(mesh)
+  claim result.fits(mesh, labeling) and every end in result.ends() { end.fits(mesh, labeling) }
+
+  // Every outer face is accounted for once, and nothing else is.
+  claim covers_once(mesh, result.ends(), result.findings)
+
+  // No join is missed.
+  claim has_every_join(mesh, labeling, result.ends())
+
+  // No fault is hidden, and none is made up.
+  claim result.has_faults() == not is_all_sound(mesh, labeling)
 
   survey = gather(mesh, labeling)
   if not survey.passes_audit(mesh) { panic("the patches that were found don't fit the grid") }
+  spec ends = survey.ends()
+  prove every end in ends { end.fits(mesh, labeling) } by {
+    prove every there in survey.connections {
+      if end.is_reverse_of(there) { end.fits(mesh, labeling) }
+    } by {
+      connections.way_back_fits(mesh, labeling, there, end)
+    }
+  }
+
+  proof nothing_is_missed(mesh, labeling, ends, survey.findings)
   survey
 }
 
+spec fn covers_once(mesh: Grid, ends: [Connection], findings: [Finding]) -> Bool {
+  every face: Face {
+    ends.count(end => end.patch.has_face(face))
+        + findings.count(finding => finding.patch.has_face(face))
+      == Int(face.is_outer(mesh))
+  }
+}
+
+spec fn has_every_join(mesh: Grid, labeling: Labels, ends: [Connection]) -> Bool {
+  every face: Face {
+    every neighbor: Face {
+      if verdicts.should_connect(mesh, labeling, face, neighbor) {
+        any end in ends {
+          end.patch.has_face(face)
+            and end.donor == neighbor.surface
+            and matching.is_link(mesh, face, neighbor, end.mapping)
+        }
+      }
+    }
+  }
+}
+
+pub spec fn is_all_sound(mesh: Grid, labeling: Labels) -> Bool {
+  every face: Face {
+    not face.is_outer(mesh) or verdicts.is_sound(mesh, labeling, face)
+  }
+}
+
+// Each connection as it's seen from both of its ends.
+fn Survey.ends(self) -> List<Connection> {
+  claim every end in result {
+    @connections.has(end) or any there in @connections { end.is_reverse_of(there) }
+  }
+
+  @connections + @connections.map(connection => connection.reversed())
+}
+
 fn Survey.passes_audit(self, mesh: Grid) -> Bool {
-  ends = @connections + @connections.map(connection => connection.reversed())
+  claim if result { covers_once(mesh, @ends(), @findings) }
+
+  ends = @ends()
   patches = ends.map(end => end.patch) + @findings.map(finding => finding.patch)
   audit.covers_each_face_once(mesh, patches) and ends.all(end => audit.points_agree(mesh, end))
 }

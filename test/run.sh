@@ -33,6 +33,12 @@ mv out expected
 cat pair.xyz | expect_exit 1 "$PROGRAM" -
 diff expected out
 
+# A full disk mustn't pass for a verdict on the mesh.
+if [ -w /dev/full ]; then
+  expect_exit 3 sh -c '"$PROGRAM" pair.xyz > /dev/full'
+  expect_text err 'the output is incomplete'
+fi
+
 expect_exit 2 "$PROGRAM" missing
 expect_text err 'no such file or folder'
 
