@@ -38,18 +38,56 @@ pub fn Labels.new() -> Labels { Labels { by_face: Map() } }
 
 pub fn Labels.of(self, face: Face) -> Marking { @by_face.get(face) else :unlabeled }
 
+fn Labels.add(edit self, label: Label, patch: Patch) {
+  // The label goes on each face of the patch and on no other, and never replaces another label.
+  claim every face: Face {
+    if patch.has_face(face) {
+      @of(face).is_after((old self).of(face), label)
+    } else {
+      @of(face) == (old self).of(face)
+    }
+  }
+
+  faces = patch.faces()
+  for done, next in faces {
+    invariant every face: Face {
+      if faces[..done].has(face) {
+        @of(face).is_after((old self).of(face), label)
+      } else {
+        @of(face) == (old self).of(face)
+      }
+    }
+
+    @by_face.get_or_insert(next, :unlabeled).add(label)
+  }
+}
+
+spec fn Marking.is_after(self, before: Marking, label: Label) -> Bool {
+  if before is :unlabeled or before == :one(label) {
+    self == :one(label)
+  } else {
+    self is :several(_, _)
+  }
+}
+
 const byte_order_mark: [u8] = [0xef, 0xbb, 0xbf]
 
 pub fn parse(text: [u8], mesh: Grid) -> Labels {
+  claim if succeeds {
+    every face: Face { result.of(face) is :unlabeled or face.is_outer(mesh) }
+  }
+
   var labels = Labels()
   for index, line in (text.strip_prefix(byte_order_mark) else text).split('\n').list() {
+    invariant every face: Face { labels.of(face) is :unlabeled or face.is_outer(mesh) }
+
     words = input.without_comment(line).words().list()
     if words.is_empty() { continue }
     (label, patch) = parse_line(words, mesh) catch e {
       fail Invalid { line: index + 1, message: e.message }
     }
 
-    for face in patch.faces() { labels.by_face.get_or_insert(face, :unlabeled).add(label) }
+    labels.add(label, patch)
   }
 
   labels
@@ -58,6 +96,10 @@ pub fn parse(text: [u8], mesh: Grid) -> Labels {
 data Mistake { message: Text }
 
 fn parse_line(line: [[u8]], mesh: Grid) -> (Label, Patch) {
+  // A label that doesn't fit the grid is refused.
+  claim if succeeds { result.1.is_outer(mesh) and result.1.has_faces() }
+  claim if succeeds { parsed_int(line[1]) == result.1.surface.block }
+
   is_thin = line[line.size - 1] == "thin".bytes
   words = line[..line.size - Int(is_thin)]
   if words.size != 3 and words.size != 6 {
@@ -78,7 +120,26 @@ fn parse_surface(block_word: [u8], side_word: [u8], mesh: Grid) -> Surface {
   Surface { block, side }
 }
 
+// Whether the word is these two numbers with a colon between them, in either order.
+spec fn spells_range(word: [u8], low: Int, high: Int) -> Bool {
+  word.find(':') is some(colon)
+    and parsed_int(word[..colon]) is some(from)
+    and parsed_int(word[colon + 1..]) is some(to)
+    and low == min(from, to)
+    and high == max(from, to)
+}
+
 fn parse_part(ranges: [[u8]], whole: Patch) -> Patch {
+  // The ranges are taken as they're written, and never trimmed to fit.
+  claim if succeeds {
+    result.surface == whole.surface
+      and whole.has(result.low)
+      and whole.has(result.high)
+      and spells_range(ranges[0], result.low.i, result.high.i)
+      and spells_range(ranges[1], result.low.j, result.high.j)
+      and spells_range(ranges[2], result.low.k, result.high.k)
+  }
+
   (from_i, to_i) = parse_range(ranges[0], :i, whole)
   (from_j, to_j) = parse_range(ranges[1], :j, whole)
   (from_k, to_k) = parse_range(ranges[2], :k, whole)
