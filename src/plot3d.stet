@@ -15,12 +15,55 @@ pub type Reader {
   numbers: List<Int> = [],
   wanted: Int = 1,
 }
+  // The parts are read in order, and nothing comes after the last.
+  claim @blocks.size <= @sizes.size <= (@block_count else 0)
+  claim if @block_count is none { @wanted == 1 }
+  claim if @block_count is some(count) and @sizes.size < count {
+    @blocks.is_empty() and @wanted == 3
+  }
+  claim if @block_count == @blocks.size { @numbers.is_empty() }
+  claim every n, block in @blocks { block.last == @sizes[n] }
 
-pub fn Reader.new() -> Reader { Reader {} }
+spec fn size_numbers(sizes: [Index]) -> [Int] { sizes.flat_map(size => [size.i, size.j, size.k]) }
+
+spec fn coordinates(blocks: [Block]) -> [Int] { blocks.flat_map(block => block.coordinates) }
+
+// The numbers of the one file that describes a grid.
+spec fn file_numbers(mesh: Grid) -> [Int] {
+  [mesh.blocks.size] + size_numbers(mesh.blocks.map(block => block.last)) + coordinates(mesh.blocks)
+}
+
+spec fn Reader.numbers_read(self) -> [Int] {
+  count = @block_count else return @numbers
+  [count] + size_numbers(@sizes) + coordinates(@blocks) + @numbers
+}
+
+pub fn Reader.new() -> Reader {
+  claim result.numbers_read().is_empty()
+
+  Reader {}
+}
 
 pub fn Reader.add_line(edit self, line: [u8]) {
+  // Every word is a whole number, and is kept exactly.
+  spec words = input.without_comment(line).word_list()
+  claim if succeeds {
+    every word in words { parsed_int(word) is not none }
+  }
+
+  claim if succeeds {
+    @numbers_read() == (old self).numbers_read() + words.map(word => parsed_int(word) else 0)
+  }
+
   @line += 1
+  spec var done = 0
   for word in input.without_comment(line).words() {
+    invariant 0 <= done <= words.size and _rest.remaining() == words[done..]
+    invariant every earlier in words[..done] { parsed_int(earlier) is not none }
+    invariant @numbers_read()
+      == (old self).numbers_read() + words[..done].map(earlier => parsed_int(earlier) else 0)
+
+    spec done += 1
     number = word.to_int()
       else fail @invalid("{input.quoted(word)} isn't a whole number that fits in 64 bits")
 
@@ -34,6 +77,9 @@ pub fn Reader.add_line(edit self, line: [u8]) {
 }
 
 pub fn Reader.finish(take self) -> Grid {
+  // The grid accounts for all of the numbers that were read, and needs no others.
+  claim if succeeds { file_numbers(result) == (old self).numbers_read() }
+
   if @is_complete() { return Grid { blocks: @blocks } }
   message = if @block_count is none {
     "expected the number of blocks, but the file has no numbers"
@@ -51,6 +97,9 @@ fn Reader.is_complete(self) -> Bool { @block_count == @blocks.size }
 fn Reader.invalid(self, message: Str) -> Invalid { Invalid { line: @line, message } }
 
 fn Reader.finish_part(edit self) {
+  proved require @numbers.size == @wanted and @block_count != @blocks.size
+  claim if succeeds { @numbers_read() == (old self).numbers_read() }
+
   numbers = replace(edit @numbers, [])
   if @block_count is none {
     if numbers[0] < 1 {
@@ -73,6 +122,8 @@ fn Reader.finish_part(edit self) {
 }
 
 fn Reader.add_size(edit self, size: Index) {
+  proved require @block_count is some(count) and @sizes.size < count
+
   described = "block {@sizes.size + 1} has {size.i} x {size.j} x {size.k} points"
   if size.i < 2 or size.j < 2 or size.k < 2 {
     fail @invalid("{described}, but needs at least 2 each way")
