@@ -1,4 +1,5 @@
 // These tests run the real main on a simulated machine.
+import random
 import server/scenarios { CommandResult, read_file, run_command, start_command, write_file }
 import ./grid { Block }
 import ./meshes { as_plot3d, box, point }
@@ -61,6 +62,41 @@ test "a mesh is sound once every face without a neighbor has a label" with scena
     holed = run_labeled(c_grid_labels + "wing 1 jmin 3:6 1:1 1:3")
     expect holed.exit_code == 1
     expect holed.stdout.contains("unmatched  1      jmin  6:7  1:1  1:3  2\n")
+  })
+}
+
+// Cuts a box at random planes, so that the parts meet in partial faces.
+fn cut_up(edit rng: random.Rng, low: [Int; 3], high: [Int; 3], depth: Int) -> List<Block> {
+  axis = rng.below(3)
+  if depth == 0 or high[axis] - low[axis] < 2 {
+    plain = box(point(low[0], low[1], low[2]), point(high[0], high[1], high[2]))
+    return [meshes.turned(plain, meshes.all_transforms()[rng.below(48)])]
+  }
+
+  var first_high = high, second_low = low
+  first_high[axis] = rng.between(low[axis] + 1, high[axis] - 1)
+  second_low[axis] = first_high[axis]
+  first = cut_up(edit rng, low, first_high, depth - 1)
+  first + cut_up(edit rng, second_low, high, depth - 1)
+}
+
+test "a box is sound once its unmatched rows are copied as labels, however it's cut up" (seed: Int)
+    with scenarios {
+  set_time_limit(120s)
+  var rng = random.new(seed)
+  blocks = cut_up(edit rng, [0, 0, 0], [5, 4, 3], 3)
+  left_out = rng.below(1000)
+  with_grid(blocks, () => {
+    rows = run_command("grid").stdout.lines().filter(row => row.starts_with("unmatched"))
+    var lines = rows.map(row => "wall " + row.words().list()[1..6].join(" "))
+
+    // Only the box's own outside needs labels, which is 2 * (5 * 4 + 4 * 3 + 3 * 5) faces.
+    closed = run_labeled(lines.join("\n"))
+    expect closed.exit_code == 0
+    expect closed.stdout.ends_with(" 94 labeled, 0 collapsed, 0 unmatched, 0 multiply-claimed\n")
+
+    lines.remove(left_out % lines.size)
+    expect run_labeled(lines.join("\n")).exit_code == 1
   })
 }
 

@@ -31,6 +31,10 @@ test "a number is never rounded" {
   expect refusal("1\n2 2 2\n{word}") == (3, "\"{word}\" isn't a whole number that fits in 64 bits")
 }
 
+test "a long word is cut short in the message" {
+  expect refusal("x".repeat(41)).1.starts_with("\"{"x".repeat(40)}...\" isn't a whole number")
+}
+
 test "a header has to describe three-dimensional blocks" {
   expect refusal("0") == (1, "a grid needs at least 1 block, not 0")
   expect refusal("1\n5 1 5") == (2, "block 1 has 5 x 1 x 5 points, but needs at least 2 each way")
