@@ -47,8 +47,6 @@ pub fn points_agree(mesh: Grid, connection: Connection) -> Bool {
       index = patch.index_at(column, row)
       image = mapping.follow(index)
       prove patch.has(index) and image.exact() == mapping.image(index.exact())
-      prove point_agrees(mesh, connection, index)
-        == (there.has(image) and here.point_at(index.exact()) == there.point_at(image.exact()))
       if not there.has(image) or here.point(index) != there.point(image) { return false }
     }
   }
@@ -80,7 +78,6 @@ pub fn covers_each_face_once(mesh: Grid, patches: [Patch]) -> Bool {
       }
     }
 
-    prove not sides[..done].has(surface)
     parts = by_surface.swap_remove(surface) else return false
     if not fills(surface.whole(mesh), parts) { return false }
   }

@@ -79,8 +79,6 @@ pub fn parse(text: [u8], mesh: Grid) -> Labels {
 
   var labels = Labels()
   for index, line in (text.strip_prefix(byte_order_mark) else text).split('\n').list() {
-    invariant every face: Face { labels.of(face) is :unlabeled or face.is_outer(mesh) }
-
     words = input.without_comment(line).words().list()
     if words.is_empty() { continue }
     (label, patch) = parse_line(words, mesh) catch e {

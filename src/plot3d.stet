@@ -59,7 +59,6 @@ pub fn Reader.add_line(edit self, line: [u8]) {
   spec var done = 0
   for word in input.without_comment(line).words() {
     invariant 0 <= done <= words.size and _rest.remaining() == words[done..]
-    invariant every earlier in words[..done] { parsed_int(earlier) is not none }
     invariant @numbers_read()
       == (old self).numbers_read() + words[..done].map(earlier => parsed_int(earlier) else 0)
 

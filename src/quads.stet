@@ -81,9 +81,10 @@ proof fn parallel_in_a_plane(
   require wx != 0 or wy != 0 or wz != 0
   claim ux * vy == uy * vx
 
+  // The difference is zero when it's multiplied by any part of w, and one of those isn't zero.
   prove wx * (ux * vy - uy * vx) == 0
-  prove wy * (ux * vy - uy * vx) == 0
-  prove wz * (ux * vy - uy * vx) == 0
+    and wy * (ux * vy - uy * vx) == 0
+    and wz * (ux * vy - uy * vx) == 0
 }
 
 // Whether the other face has the same corners in the same order, starting anywhere and going

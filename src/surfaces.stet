@@ -32,10 +32,6 @@ pub fn all(mesh: Grid) -> List<Surface> {
 
   var surfaces = List<Surface>()
   for done in 0..mesh.blocks.size {
-    invariant every surface: Surface {
-      surfaces.count_of(surface) == Int(1 <= surface.block <= done)
-    }
-
     for n, side in Side.all {
       invariant every surface: Surface {
         surfaces.count_of(surface) == Int(
@@ -198,10 +194,6 @@ pub fn Patch.faces(self) -> List<Face> {
 
   var faces = List<Face>()
   for row in 0..@height() {
-    invariant every face: Face {
-      faces.count_of(face) == Int(@has_face(face) and @row_of(face) < row)
-    }
-
     for column in 0..@width() {
       invariant every face: Face {
         faces.count_of(face) == Int(

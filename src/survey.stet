@@ -107,11 +107,7 @@ fn gather(mesh: Grid, labeling: Labels) -> Survey {
 
   census = Census(mesh)
   var survey = Survey { connections: [], findings: [] }
-  for surface in surfaces.all(mesh) {
-    invariant survey.fits(mesh, labeling)
-
-    survey.add_side(mesh, census, labeling, surface.whole(mesh))
-  }
+  for surface in surfaces.all(mesh) { survey.add_side(mesh, census, labeling, surface.whole(mesh)) }
 
   Survey { connections: rejoined(survey.connections, mesh, labeling), findings: survey.findings }
 }
@@ -130,11 +126,6 @@ fn Survey.add_side(edit self, mesh: Grid, census: Census, labeling: Labels, whol
     prove patch.is_outer(mesh) and patch.has_faces()
     prove every face: Face {
       if patch.has_face(face) { entry.fits(mesh, labeling, face) }
-    } by {
-      prove whole.has_face(face)
-      prove tile.top <= whole.row_of(face) < tile.bottom
-        and tile.left <= whole.column_of(face) < tile.right
-      prove rows[whole.row_of(face)][whole.column_of(face)] == entry
     }
 
     match entry {
@@ -158,11 +149,6 @@ fn entries(mesh: Grid, census: Census, labeling: Labels, whole: Patch) -> List<L
   var rows = List<List<Entry>>()
   for row in 0..whole.height() {
     invariant rows.size == row and every done in rows { done.size == whole.width() }
-    invariant every face: Face {
-      if whole.has_face(face) and whole.row_of(face) < row {
-        rows[whole.row_of(face)][whole.column_of(face)].fits(mesh, labeling, face)
-      }
-    }
 
     var cells = List<Entry>()
     for column in 0..whole.width() {

@@ -27,8 +27,6 @@ proof fn far_end_is_outer(mesh: Grid, labeling: Labels, there: Connection, back:
   Patch { surface, low, high } = there.patch
   first = Face { surface, low }
   last = Face { surface, low: high.moved(surface.side.across, -1).moved(surface.side.up, -1) }
-  prove there.patch.has_face(first) and there.patch.has_face(last)
-  prove first.corner(0) == low.exact() and last.corner(2) == high.exact()
   corners_land_on_donor(mesh, labeling, there, first)
   corners_land_on_donor(mesh, labeling, there, last)
 }
@@ -54,7 +52,6 @@ proof fn far_face_connects_back(
 
   // The near face lies between the images of two opposite corners of the far one.
   (a, b) = (back.mapping.image(far.corner(0)), back.mapping.image(far.corner(2)))
-  prove there.mapping.image(a) == far.corner(0) and there.mapping.image(b) == far.corner(2)
   source_is_near(there, back, far, a, b)
   near = Face {
     surface: there.patch.surface,

@@ -14,9 +14,4 @@ proof fn nothing_is_missed(mesh: Grid, labeling: Labels, ends: [Connection], fin
         or any finding in findings { finding.patch.has_face(face) }
     }
   }
-
-  if findings.first_where(finding => finding.status is :faulty(_)) is some(faulty) {
-    face = Face { surface: faulty.patch.surface, low: faulty.patch.low }
-    prove face.is_outer(mesh) and not verdicts.is_sound(mesh, labeling, face)
-  }
 }
