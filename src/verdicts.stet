@@ -53,6 +53,8 @@ spec fn Fault.fits(self, mesh: Grid, labeling: Labels, face: Face) -> Bool {
       is_only_neighbor(mesh, face, neighbor)
         and neighbor.surface == surface
         and not face.shape(mesh).has_same_edges(neighbor.shape(mesh))
+        and labeling.of(face) is :unlabeled
+        and labeling.of(neighbor) is :unlabeled
     }
     :crowded(surface, _) => any first: Face {
       coincide(mesh, face, first)
