@@ -65,22 +65,45 @@ A grid of 119 million points, with 17 million outer faces, took 19 s and 5.4 GB.
 
 ## What's proved, checked and tested
 
-Proved, for every run that finishes:
+**Proved,** for every run that finishes, of the grid and the labels as they were read:
 
-- A face is judged connected only if each of its four corners has exactly the coordinates of the
-  point that it's mapped to, and only if neither it nor its neighbor has a label.
-- Following a connection there and back returns the same indices. It takes the indices of its patch,
-  and no others, into the donor's range.
-- Gathering a side's faces into rectangles puts each in exactly one, with faces of the same verdict.
-- The test of whether a corner lies on a line is exact for all 64-bit coordinates.
+- Every patch lies on its block's side, and each of its faces is connected, labeled, collapsed or
+  faulty by the table above. That goes for both ends of a connection.
+- Two faces connect only if the mapping takes each corner of one to a corner of the other that has
+  exactly the same coordinates. A step out of one block is a step into the other.
+- No join is missed. Two faces with the same corners and edges, that aren't collapsed and that no
+  label or third face claims, are in a connection, however their blocks are turned.
+- The neighbor connects back by the inverse mapping, and by no other. Following a connection there
+  and back returns the same indices, and takes the indices of its patch, and no others, into the
+  donor's range.
+- A face that has an area is never called collapsed, for any 64-bit coordinates. It's faulty if it
+  has no label and no neighbor, two labels, two neighbors, or a neighbor and a label that isn't thin.
+- The exit code is 1 if any outer face is faulty and 0 if none is, unless the output is lost (3). If
+  an input is refused, it's 2 and no report is made.
 
-Checked on every run, before anything is printed:
+Proved of the readers:
 
-- Every outer face is in exactly one patch, counting both ends of each connection.
+- A grid is accepted only if every word is a whole number, and the grid holds exactly those numbers,
+  with none left over or made up. A point's coordinates are where Plot3D's layout puts them.
+- A label's line is accepted only if it names at least one face, and only outer faces of the grid.
+  Ranges are taken as they're written. Adding a label marks just the faces of its patch, and never
+  replaces another label.
+
+**Checked on every run,** before anything is printed. The checks are proved to mean what's said here,
+and a run that failed one would panic, with exit code 101:
+
+- Every outer face is in exactly one patch, counting both ends of each connection. The proofs that no
+  join is missed and of the exit code rely on this check.
 - Every point of each connection, both ways, has the coordinates of the point that it's mapped to.
 
-Only tested: reading the two files, looking up a point by its indices, finding all of a face's
-neighbors (and so that no join is missed), the rest of the rules in the table above, that each row
-shows its faces' verdict, the printed text and the exit codes. The tests read the report back and
-compare it face by face with a slow model, on random meshes, and run the built program on four
-million points.
+**Only tested:**
+
+- That a run finishes: that valid input is accepted, and that the checks above pass.
+- Splitting the files into lines and dropping comments, a label's name, side and `thin`, and that
+  every line of labels is applied.
+- Which axes and end of a block each side's name stands for. The proofs take that as given.
+- The printed text, including the word for each kind of fault, the notes and the order of the rows.
+- That a region that's a rectangle is one patch.
+
+The tests read the report back and compare it face by face with a slow model, on random meshes with
+small and with 64-bit coordinates. They also run the built program on four million points.

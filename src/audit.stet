@@ -1,5 +1,5 @@
-// Checks a finished survey against its grid. The survey's steps are proved one by one, and this
-// covers what they add up to: above all the far ends of connections, which are never gathered.
+// Checks a finished survey against its grid. Each patch is proved to have its faces' verdict, but
+// only this shows that the near ends of connections and their far ends cover each face once.
 import ./connections { Connection }
 import ./grid { Grid }
 import ./indices { Index }
