@@ -77,7 +77,8 @@ A grid of 119 million points, with 17 million outer faces, took 19 s and 5.4 GB.
   and back returns the same indices, and takes the indices of its patch, and no others, into the
   donor's range.
 - A face that has an area is never called collapsed, for any 64-bit coordinates. It's faulty if it
-  has no label and no neighbor, two labels, two neighbors, or a neighbor and a label that isn't thin.
+  has no label and no neighbor, two labels, two neighbors, or a neighbor and a label that isn't
+  thin.
 - The exit code is 1 if any outer face is faulty and 0 if none is, unless the output is lost (3). If
   an input is refused, it's 2 and no report is made.
 
@@ -89,11 +90,11 @@ Proved of the readers:
   Ranges are taken as they're written. Adding a label marks just the faces of its patch, and never
   replaces another label.
 
-**Checked on every run,** before anything is printed. The checks are proved to mean what's said here,
-and a run that failed one would panic, with exit code 101:
+**Checked on every run,** before anything is printed. The checks are proved to mean what's said
+here, and a run that failed one would panic, with exit code 101:
 
-- Every outer face is in exactly one patch, counting both ends of each connection. The proofs that no
-  join is missed and of the exit code rely on this check.
+- Every outer face is in exactly one patch, counting both ends of each connection. The proofs that
+  no join is missed and of the exit code rely on this check.
 - Every point of each connection, both ways, has the coordinates of the point that it's mapped to.
 
 **Only tested:**

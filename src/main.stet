@@ -62,6 +62,7 @@ fn survey_inputs(options: Options) -> Survey {
 
 fn main() -> u8 {
   // A valid command line always leads to reading both inputs, unless one is refused.
+  claim cli.read<Options> called
   claim after cli.read<Options>(_, _, _, _, _) returned _ {
     read_grid failed _ or read_labels failed _ or (read_grid returned _ and read_labels returned _)
   }
