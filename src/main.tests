@@ -130,6 +130,22 @@ test "a face with two labels is multiply claimed" with scenarios {
   })
 }
 
+test "a comment that ends with a lone CR doesn't hide a second label" with scenarios {
+  with_grid([meshes.c_grid()], () => {
+    result = run_labeled(c_grid_labels + "wing 1 jmin 3:7 1:1 1:3 # the skin\rinlet 1 jmax\r")
+    expect result.exit_code == 1
+    expect result.stdout.contains("is labeled both farfield and inlet\n")
+  })
+}
+
+test "a comment that ends with a lone CR doesn't hide a number" with scenarios {
+  with_grid([cube(0)], () => {
+    write_file("long", as_plot3d(Grid { blocks: [cube(0)] }) + "# one more\r7\r")
+    expect run_command("long")
+      == refused("long:5: there are more numbers than the blocks' sizes call for")
+  })
+}
+
 test "says what a faulty face meets" with scenarios {
   with_grid([cube(0), cube(1), cube(1)], () => {
     expect run_command("grid").stdout.contains(
