@@ -3,7 +3,16 @@
 // A mistake in an input file. It has no line if the file ends too soon.
 pub data Invalid { line: Int?, message: Text }
 
-pub fn without_comment(line: [u8]) -> [u8] { line[..line.find_or_end('#')] }
+pub spec fn is_one_line(text: [u8]) -> Bool { not text.has('\n') and not text.has('\r') }
+
+pub fn without_comment(line: [u8]) -> [u8] {
+  // A comment never hides the lines that follow it, or anything that comes before its #.
+  proved require is_one_line(line)
+  claim result == line[..result.size] and not result.has('#')
+  claim result.size == line.size or line[result.size] == '#'
+
+  line[..line.find_or_end('#')]
+}
 
 const longest_quotation = 40
 

@@ -146,6 +146,18 @@ test "a comment that ends with a lone CR doesn't hide a number" with scenarios {
   })
 }
 
+test "line endings and comments change no report, and no message's line number" with scenarios {
+  ending = each("", " # 7") + each("\n", "\r\n", "\r")
+  (grid_mistake, label_mistake) = each(("", ""), ("\n7", ""), ("", "\nwall 2 imin"))
+  grid_text = "\n" + as_plot3d(Grid { blocks: [meshes.c_grid()] }) + grid_mistake
+  label_text = "\n" + c_grid_labels + label_mistake
+  scenarios.run(main, autostart: false, files: [("grid", grid_text)], () => {
+    plain = run_labeled(label_text)
+    write_file("grid", grid_text.replace("\n", ending))
+    expect run_labeled(label_text.replace("\n", ending)) == plain
+  })
+}
+
 test "says what a faulty face meets" with scenarios {
   with_grid([cube(0), cube(1), cube(1)], () => {
     expect run_command("grid").stdout.contains(

@@ -45,6 +45,8 @@ pub fn Reader.new() -> Reader {
 }
 
 pub fn Reader.add_line(edit self, line: [u8]) {
+  proved require input.is_one_line(line)
+
   // Every word is a whole number, and is kept exactly.
   spec words = input.without_comment(line).word_list()
   claim if succeeds {
