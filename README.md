@@ -44,7 +44,7 @@ imin, imax, jmin, jmax, kmin or kmax. The ranges are written as in the report, s
 from an unmatched row, and without them the label covers the whole side. For a wall with no
 thickness, label both of its sides, and end both lines with `thin`.
 
-In both files, `#` starts a comment.
+In both files, `#` starts a comment, and a line ends with LF, CR LF or CR.
 
 ## Output
 

@@ -5,6 +5,13 @@ pub data Invalid { line: Int?, message: Text }
 
 pub spec fn is_one_line(text: [u8]) -> Bool { not text.has('\n') and not text.has('\r') }
 
+// The library ends a line at LF or CR LF. This ends one at a lone CR too, as an editor does.
+pub fn split_at_breaks(text: [u8]) -> List<[u8]> {
+  claim every line in result { is_one_line(line) }
+
+  text.split_where(byte => byte is '\n' | '\r')
+}
+
 pub fn without_comment(line: [u8]) -> [u8] {
   // A comment never hides the lines that follow it, or anything that comes before its #.
   proved require is_one_line(line)

@@ -72,13 +72,19 @@ spec fn Marking.is_after(self, before: Marking, label: Label) -> Bool {
 
 const byte_order_mark: [u8] = [0xef, 0xbb, 0xbf]
 
+fn lines_of(text: [u8]) -> List<[u8]> {
+  claim every line in result { input.is_one_line(line) }
+
+  (text.strip_prefix(byte_order_mark) else text).lines().flat_map(input.split_at_breaks)
+}
+
 pub fn parse(text: [u8], mesh: Grid) -> Labels {
   claim if succeeds {
     every face: Face { result.of(face) is :unlabeled or face.is_outer(mesh) }
   }
 
   var labels = Labels()
-  for index, line in (text.strip_prefix(byte_order_mark) else text).split('\n').list() {
+  for index, line in lines_of(text) {
     words = input.without_comment(line).words().list()
     if words.is_empty() { continue }
     (label, patch) = parse_line(words, mesh) catch e {

@@ -45,7 +45,10 @@ fn reading<T>(name: Str, read_it: fn() -> T fails input.Invalid | io.Error) -> T
 fn read_grid(file: cli.FileOrDash) -> Grid {
   reading(file.file()?.text() else "standard input", () => {
     var reader = plot3d.Reader()
-    io.reader_or_stdin(file.path()).each_line(line => reader.add_line(line))
+    io.reader_or_stdin(file.path()).each_line(text => {
+      for line in input.split_at_breaks(text) { reader.add_line(line) }
+    })
+
     reader.finish()
   })
 }
