@@ -72,6 +72,15 @@ test "a side that meets itself by a half turn is one patch, however it's turned"
   expect found.map(((near, _)) => near.face_count()) == [rows]
 }
 
+test "a side that's folded shut by a half turn is cut in two, however it's turned" {
+  slab = meshes.block(at(3, 4, 2), (i, j, k) => {
+    if k == 1 and (i, j) > (4 - i, 5 - j) { point(4 - i, 5 - j, 1) } else { point(i, j, k) }
+  })
+
+  found = ends([meshes.turned(slab, meshes.all_transforms()[each(0..48)])])
+  expect found.map(((near, _)) => near.face_count()) == [3]
+}
+
 test "around a polar axis, the axis is collapsed and the triangles beside it connect" {
   disc = meshes.block(at(5, 2, 2), (i, j, k) => {
     (x, y) = [(1, 0), (0, 1), (-1, 0), (0, -1), (1, 0)][i - 1]
