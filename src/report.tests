@@ -99,7 +99,7 @@ fn is_rectangle(faces: [Outer]) -> Bool {
   widths[0] * widths[1] * widths[2] == faces.size
 }
 
-// A region that's a rectangle is one row, unless it's folded onto itself.
+// A region that's a rectangle is one row, or two halves if it's folded onto itself.
 fn expect_whole_rectangles(rows: [List<Str>]) {
   var keys = Map<Outer, Text>()
   for row in rows {
@@ -110,7 +110,7 @@ fn expect_whole_rectangles(rows: [List<Str>]) {
     faces = read_range(row[1..6]).faces()
     region = region_of(faces[0], keys)
     is_folded = row[0] == "connected" and region.has(read_range(row[7..12]).faces()[0])
-    if is_rectangle(region.keys()) and not is_folded { expect faces.size == region.size }
+    if is_rectangle(region.keys()) { expect faces.size * (1 + Int(is_folded)) == region.size }
   }
 }
 
@@ -269,6 +269,33 @@ fn seamed(start: [Int; 2], is_swapped: Bool, flips_i: Bool, flips_j: Bool) -> Gr
 }
 
 test "two rectangles of one side join in one patch, wherever they are and however they meet" {
-  start = each([5, 1], [5, 2], [6, 3], [5, 6], [1, 6], [2, 6])
+  start = each([5, 1], [5, 2], [6, 3], [5, 6], [1, 6], [2, 6], [3, 6], [4, 3], [4, 4])
   _ = expect_agreement(seamed(start, each(false, true), each(false, true), each(false, true)), [])
+}
+
+// The ways to move a plane that undo themselves, and so can fold a side onto itself.
+type Fold = mirror_i | mirror_j | half_turn | diagonal | other_diagonal
+
+// A slab whose kmin has a rectangle of points, from `low` to `high`, that's folded onto itself.
+fn folded(fold: Fold, low: (Int, Int), high: (Int, Int)) -> Grid {
+  slab = meshes.block(at(high.0, high.1, 2), (i, j, k) => {
+    image = match fold {
+      :mirror_i => (low.0 + high.0 - i, j)
+      :mirror_j => (i, low.1 + high.1 - j)
+      :half_turn => (low.0 + high.0 - i, low.1 + high.1 - j)
+      :diagonal => (low.0 + j - low.1, low.1 + i - low.0)
+      :other_diagonal => (high.0 + low.1 - j, high.0 + low.1 - i)
+    }
+
+    (x, y) = if k == 1 and i >= low.0 and j >= low.1 and image < (i, j) { image } else { (i, j) }
+    point(x, y, x * x + y * y + k)  // On a bowl, no three points are in line.
+  })
+
+  Grid { blocks: [slab] }
+}
+
+test "a folded rectangle is cut in two, whatever its size, its place and its fold" {
+  low = (each(1, 2), each(1, 2))
+  high = (low.0 + each(1..=4), low.1 + each(1..=4))
+  _ = expect_agreement(folded(each(Fold.all), low, high), [])
 }
