@@ -134,6 +134,11 @@ pub fn Mapping.inverse(self) -> Mapping {
   Mapping.new(@transform.inverse(), @offset, zero)
 }
 
+// Whether it reverses the axis about the middle of a cell, and not about a point.
+pub fn Mapping.mirrors_a_cell(self, axis: Axis) -> Bool {
+  @transform.of_axis(axis) == Direction { axis, is_reversed: true } and @offset.along(axis) % 2 != 0
+}
+
 pub proof fn follow_gives_the_image(mapping: Mapping, index: Index) {
   claim if mapping.follow(index) returns image { image.exact() == mapping.image(index.exact()) }
 }

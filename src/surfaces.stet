@@ -165,12 +165,14 @@ pub fn Patch.face_count(self) -> Int { @width() * @height() }
 
 fn Patch.extent(self, axis: Axis) -> Int { @high.along(axis) - @low.along(axis) }
 
-// The points along the edge where the rows start, and along the one where they end.
-pub fn Patch.first_edge(self) -> Patch {
-  Patch { ..self, high: @high.moved(@surface.side.up, -@height()) }
+// The points that have the lowest index along an axis, and those that have the highest.
+pub fn Patch.first_edge(self, axis: Axis) -> Patch {
+  Patch { ..self, high: @high.moved(axis, -@extent(axis)) }
 }
 
-pub fn Patch.last_edge(self) -> Patch { Patch { ..self, low: @index_at(0, @height()) } }
+pub fn Patch.last_edge(self, axis: Axis) -> Patch {
+  Patch { ..self, low: @low.moved(axis, @extent(axis)) }
+}
 
 // Columns and rows count from 0.
 pub fn Patch.index_at(self, column: Int, row: Int) -> Index {

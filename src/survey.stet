@@ -4,10 +4,10 @@ part proofs/survey
 import ./audit
 import ./connections { Connection }
 import ./grid { Grid }
-import ./indices { Index, Mapping }
+import ./indices { Axis, Index, Mapping }
 import ./labels { Labels }
 import ./matching { Census }
-import ./surfaces { Face, Patch, Surface }
+import ./surfaces { Face, Patch, Side, Surface }
 import ./tiling
 import ./verdicts { Status }
 
@@ -168,9 +168,9 @@ fn entries(mesh: Grid, census: Census, labeling: Labels, whole: Patch) -> List<L
   rows
 }
 
-// If two rectangles in the same rows of a side meet by a half turn, the first rows of both count as
-// near ends. This makes them one connection again, by extending the first over the second's far
-// end.
+// If two rectangles of a side meet by a half turn, and overlap along the leading axis, the first
+// parts of both count as near ends. This makes them one connection again, by extending the first
+// over the second's far end.
 fn rejoined(parts: [Connection], _mesh: Grid, _labeling: Labels) -> List<Connection> {
   proved require every part in parts { part.fits(_mesh, _labeling) }
   claim every connection in result { connection.fits(_mesh, _labeling) }
@@ -185,12 +185,14 @@ fn rejoined(parts: [Connection], _mesh: Grid, _labeling: Labels) -> List<Connect
     if part.donor == part.patch.surface {
       far = part.reversed()
       proof connections.way_back_fits(_mesh, _labeling, part, far)
-      if by_last_edge.swap_remove(Connection { ..far, patch: far.patch.first_edge() }) is some(at) {
+      axis = leading_axis(part.donor.side, part.mapping)
+      seam = Connection { ..far, patch: far.patch.first_edge(axis) }
+      if by_last_edge.swap_remove(seam) is some(at) {
         joined[at].patch.high = far.patch.high
         continue
       }
 
-      by_last_edge[Connection { ..part, patch: part.patch.last_edge() }] = joined.size
+      by_last_edge[Connection { ..part, patch: part.patch.last_edge(axis) }] = joined.size
     }
 
     joined.push(part)
@@ -201,12 +203,12 @@ fn rejoined(parts: [Connection], _mesh: Grid, _labeling: Labels) -> List<Connect
 
 spec fn is_last_edge(edge: Connection, whole: Connection) -> Bool {
   Patch { surface, low, high } = whole.patch
+  axis = leading_axis(whole.donor.side, whole.mapping)
   edge.donor == whole.donor
     and edge.mapping == whole.mapping
     and edge.patch.surface == surface
     and edge.patch.high == high
-    and edge.patch.low.exact() == low.exact()
-      .moved(surface.side.up, high.along(surface.side.up) - low.along(surface.side.up))
+    and edge.patch.low.exact() == low.exact().moved(axis, high.along(axis) - low.along(axis))
 }
 
 pub fn Survey.has_faults(self) -> Bool { @findings.any(finding => finding.status is :faulty(_)) }
@@ -241,8 +243,15 @@ fn entry_for(mesh: Grid, census: Census, labeling: Labels, face: Face) -> Entry 
 
 // Where a side meets itself, the mapping counts before the position, so that a whole patch is at
 // the same end. The position only decides for a mapping that's its own inverse, such as a fold.
-fn rank(face: Face, mapping: Mapping) -> [Int; 8] {
+fn rank(face: Face, mapping: Mapping) -> [Int; 9] {
   image = mapping.follow(Index { i: 0, j: 0, k: 0 })
-  low = face.low
-  [face.surface.block, Int(face.surface.side), image.i, image.j, image.k, low.k, low.j, low.i]
+  Face { surface, low } = face
+  lead = low.along(leading_axis(surface.side, mapping))
+  [surface.block, Int(surface.side), image.i, image.j, image.k, lead, low.k, low.j, low.i]
+}
+
+// The axis along which near ends come before far ends. A side is cut between its rows, unless the
+// mapping turns a row over onto itself, which would leave that row half near and half far.
+fn leading_axis(side: Side, mapping: Mapping) -> Axis {
+  if mapping.mirrors_a_cell(side.up) { side.across } else { side.up }
 }
