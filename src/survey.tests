@@ -1,3 +1,4 @@
+import tasks
 import ./grid { Block }
 import ./meshes { at, box, point }
 import ./surfaces { Side }
@@ -101,4 +102,16 @@ test "three faces in one place are all faulty, and so are two that are twisted" 
     == [Status.faulty(:crowded(Surface { block: 1, side: :imax }, 2))]
   expect statuses([meshes.twisted_cube(), right], 1, :imax)
     == [Status.faulty(:twisted(Surface { block: 2, side: :imin }))]
+}
+
+// Surveys sheets of 40 by 40 cells that lie at these heights, and fails if that takes over 16 MB.
+fn survey_in_little_memory(heights: [Int], label_text: Str) {
+  mesh = Grid { blocks: heights.map(z => box(point(0, 0, z), point(40, 40, z + 1))) }
+  tasks.isolated(limits: tasks.Limits { memory: 16_000_000 }, () => {
+    expect Survey(mesh, labels.parse(label_text, mesh)).has_faults()
+  })
+}
+
+test "a long name isn't kept once for each face that it labels" {
+  survey_in_little_memory([0], "w".repeat(each(1, 20_000)) + " 1 kmin")
 }
