@@ -115,3 +115,9 @@ fn survey_in_little_memory(heights: [Int], label_text: Str) {
 test "a long name isn't kept once for each face that it labels" {
   survey_in_little_memory([0], "w".repeat(each(1, 20_000)) + " 1 kmin")
 }
+
+test "no verdict keeps a long name once for each face" {
+  name = "w".repeat(20_000)
+  second = each("", "{name}2 1 kmax", "{name}2 2 kmin", "{name}2 2 kmin thin")
+  survey_in_little_memory([0, each(1, 2)], "{name} 1 kmax {each("", "thin")}\n{second}")
+}
