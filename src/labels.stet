@@ -5,8 +5,11 @@ import ./indices { Axis, Index }
 import ./input { Invalid }
 import ./surfaces { Face, Patch, Side, Surface }
 
+// A name is shared, since one line may label millions of faces.
+pub type Name = Frozen<Text>
+
 // A line that ends with `thin` labels a wall with no thickness, whose two sides coincide.
-pub data Label { name: Text, is_thin: Bool }
+pub data Label { name: Name, is_thin: Bool }
 
 // The different labels that a face has. Of several, it gives the first two.
 pub type Marking = unlabeled | one(Label) | several(Label, Label)
@@ -112,7 +115,8 @@ fn parse_line(line: [[u8]], mesh: Grid) -> (Label, Patch) {
 
   name = words[0].utf8() else fail Mistake { message: "the label's name isn't UTF-8" }
   whole = parse_surface(words[1], words[2], mesh).whole(mesh)
-  (Label { name, is_thin }, if words.size == 3 { whole } else { parse_part(words[3..], whole) })
+  label = Label { name: Frozen.of(name), is_thin }
+  (label, if words.size == 3 { whole } else { parse_part(words[3..], whole) })
 }
 
 fn parse_surface(block_word: [u8], side_word: [u8], mesh: Grid) -> Surface {

@@ -9,7 +9,7 @@ fn drawn(text: [u8]) -> Text {
   faces = Surface { block: 1, side: :jmin }.whole(brick()).faces()
   names = faces.map(face => match labels.of(face) {
     :unlabeled => "."
-    :one(label) => label.name
+    :one(label) => label.name.value
     :several(_, _) => "!"
   })
 

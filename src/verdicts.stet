@@ -3,7 +3,7 @@ part proofs/verdicts
 
 import ./grid { Grid }
 import ./indices { Mapping }
-import ./labels { Labels }
+import ./labels { Labels, Name }
 import ./matching { Census, coincide, is_alone, is_link, is_only_neighbor }
 import ./quads
 import ./surfaces { Face, Surface }
@@ -11,14 +11,14 @@ import ./surfaces { Face, Surface }
 pub type Verdict = connected(neighbor: Face, mapping: Mapping) | unconnected(Status)
 
 // These name a neighbor's surface and not its face, so that faces side by side share a status.
-pub type Status = labeled(name: Text) | collapsed | faulty(Fault)
+pub type Status = labeled(name: Name) | collapsed | faulty(Fault)
 
 pub type Fault =
   | unmatched
   | twisted(neighbor: Surface)  // It has the same corners, but different edges.
   | crowded(first_neighbor: Surface, neighbor_count: Int)
-  | two_labels(Text, Text)
-  | label_on_join(name: Text, neighbor: Surface)  // The label may be on either face.
+  | two_labels(Name, Name)
+  | label_on_join(name: Name, neighbor: Surface)  // The label may be on either face.
 
 // The rules below only speak of the grid and its labels, and not of how neighbors are found.
 
