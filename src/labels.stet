@@ -75,20 +75,65 @@ spec fn Marking.is_after(self, before: Marking, label: Label) -> Bool {
 
 const byte_order_mark: [u8] = [0xef, 0xbb, 0xbf]
 
-fn lines_of(text: [u8]) -> List<[u8]> {
-  claim every line in result { input.is_one_line(line) }
+fn words_by_line(text: [u8]) -> List<List<[u8]>> {
+  lines = (text.strip_prefix(byte_order_mark) else text).lines().flat_map(input.split_at_breaks)
+  lines.map(line => input.without_comment(line).words().list())
+}
 
-  (text.strip_prefix(byte_order_mark) else text).lines().flat_map(input.split_at_breaks)
+// Whether a line's words have this label's name, and say whether it's thin.
+spec fn spells_label(words: [[u8]], label: Label) -> Bool {
+  opaque
+
+  words.size >= 3
+    and words[0] == label.name.value.bytes
+    and label.is_thin == (words[words.size - 1] == "thin".bytes)
+}
+
+// Whether a line's words name this face's block and side, and any ranges enclose it.
+spec fn names_face(words: [[u8]], mesh: Grid, face: Face) -> Bool {
+  opaque
+
+  words.size >= 3
+    and face.is_outer(mesh)
+    and parsed_int(words[1]) == face.surface.block
+    and words[2] == face.surface.side.name.bytes
+    and (words.size < 6
+      or (encloses(words[3], face.low.i, face.corner(2).i)
+        and encloses(words[4], face.low.j, face.corner(2).j)
+        and encloses(words[5], face.low.k, face.corner(2).k)))
+}
+
+spec fn encloses(word: [u8], from: Int, to: Int) -> Bool {
+  any low: Int {
+    any high: Int { spells_range(word, low, high) and low <= from and to <= high }
+  }
+}
+
+// A face is unlabeled just if no line names it. It has a single label just if the lines that name
+// it all give that one.
+spec fn Labels.follow(self, lines: [List<[u8]>], mesh: Grid) -> Bool {
+  every face: Face {
+    (@of(face) is :unlabeled) == (every words in lines { not names_face(words, mesh, face) })
+      and every label: Label {
+        (@of(face) is :unlabeled or @of(face) == :one(label)) == every words in lines {
+          not names_face(words, mesh, face) or spells_label(words, label)
+        }
+      }
+  }
 }
 
 pub fn parse(text: [u8], mesh: Grid) -> Labels {
+  // Every line is applied, and no label is made up.
+  claim if succeeds { result.follow(words_by_line(text), mesh) }
   claim if succeeds {
     every face: Face { result.of(face) is :unlabeled or face.is_outer(mesh) }
   }
 
+  lines = words_by_line(text)
   var labels = Labels()
-  for index, line in lines_of(text) {
-    words = input.without_comment(line).words().list()
+  for index, words in lines {
+    invariant labels.follow(lines[..index], mesh)
+
     if words.is_empty() { continue }
     (label, patch) = parse_line(words, mesh) catch e {
       fail Invalid { line: index + 1, message: e.message }
@@ -107,6 +152,15 @@ fn parse_line(line: [[u8]], mesh: Grid) -> (Label, Patch) {
   claim if succeeds { result.1.is_outer(mesh) and result.1.has_faces() }
   claim if succeeds { parsed_int(line[1]) == result.1.surface.block }
 
+  // The label and its faces are just those that the line gives.
+  claim if succeeds {
+    every other: Label { spells_label(line, other) == (other == result.0) }
+  }
+
+  claim if succeeds {
+    every face: Face { names_face(line, mesh, face) == result.1.has_face(face) }
+  }
+
   is_thin = line[line.size - 1] == "thin".bytes
   words = line[..line.size - Int(is_thin)]
   if words.size != 3 and words.size != 6 {
@@ -123,7 +177,7 @@ fn parse_surface(block_word: [u8], side_word: [u8], mesh: Grid) -> Surface {
   count = mesh.blocks.size
   block =
     number_in(block_word, 1, count) else fail expected("a block from 1 to {count}", block_word)
-  side = Side.from_name(side_word.utf8_lossy())
+  side = Side.all.first_where(each => each.name.bytes == side_word)
     else fail expected("imin, imax, jmin, jmax, kmin or kmax", side_word)
   Surface { block, side }
 }
