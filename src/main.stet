@@ -7,6 +7,7 @@ import ./input
 import ./labels { Labels }
 import ./plot3d
 import ./report
+import ./surfaces { Face }
 import ./survey { Survey }
 
 // Finds how the blocks of a mesh join, and lists the outer faces that don't.
@@ -43,6 +44,12 @@ fn reading<T>(name: Str, read_it: fn() -> T fails input.Invalid | io.Error) -> T
 }
 
 fn read_grid(file: cli.FileOrDash) -> Grid {
+  // A line that's refused, or a read that fails, is never passed over.
+  claim if plot3d.Reader.add_line failed _ or io.Reader.each_line failed _ { fails }
+  claim if succeeds {
+    any plot3d.Reader.finish returned mesh { mesh == result }
+  }
+
   reading(file.file()?.text() else "standard input", () => {
     var reader = plot3d.Reader()
     io.reader_or_stdin(file.path()).each_line(text => {
@@ -54,6 +61,19 @@ fn read_grid(file: cli.FileOrDash) -> Grid {
 }
 
 fn read_labels(file: cli.File?, mesh: Grid) -> Labels {
+  // The labels are those of the whole file, and without a file there are none.
+  claim if succeeds and file is not none {
+    any io.Reader.read_all returned contents {
+      any labels.parse(text, labeled) returned labeling {
+        text == contents and labeled == mesh and identical(labeling, result)
+      }
+    }
+  }
+
+  claim if file is none {
+    succeeds and every face: Face { result.of(face) is :unlabeled }
+  }
+
   named = file else return Labels()
   reading(named.text(), () => labels.parse(io.reader(named.path()).read_all(), mesh))
 }
@@ -85,6 +105,11 @@ fn main() -> u8 {
           1
         }
     }
+  }
+
+  // What's printed is the survey's whole report, and nothing else.
+  claim every Survey.new returned surveyed {
+    result == 3 or io.printed() == report.text(surveyed).bytes
   }
 
   options = cli.read<Options>("gridmatch", reject_repeats: true) catch e { return cli.report(e) }
