@@ -55,6 +55,9 @@ table Kind         | word: Str {
 }
 
 fn kind_of(status: Status) -> Kind {
+  // A fault is never listed as a sound face, or a sound face as a fault.
+  claim (result.word is "unmatched" | "multiply-claimed") == (status is :faulty(_))
+
   match status {
     :labeled(_) => :labeled
     :collapsed => :collapsed

@@ -13,6 +13,12 @@ pub table Side | normal: Axis | across: Axis | up: Axis | is_max: Bool {
   kmax         | :k           | :i           | :j       | true
 }
 
+// A side lies where its name says, and its faces run along the other two axes.
+claim every side: Side {
+  side.name == "{side.normal.name}{if side.is_max { "max" } else { "min" }}"
+    and is_permutation([side.normal, side.across, side.up], Axis.all)
+}
+
 pub fn Side.outward(self) -> Direction { Direction { axis: @normal, is_reversed: not @is_max } }
 
 // One side of one block.

@@ -96,6 +96,9 @@ fn Survey.ends(self) -> List<Connection> {
 
 fn Survey.passes_audit(self, mesh: Grid) -> Bool {
   claim if result { covers_once(mesh, @ends(), @findings) }
+  claim if result {
+    every end in @ends() { audit.points_agree(mesh, end) }
+  }
 
   ends = @ends()
   patches = ends.map(end => end.patch) + @findings.map(finding => finding.patch)
