@@ -2,9 +2,15 @@
 
 ## Open questions about the spec
 
+- **Should overlapping cells be found?** The spec only speaks of faces, so cells aren't examined,
+  and two faces connect even if their cells lie on the same side of them. So a lone block that's in
+  the file twice connects to its copy on all six sides, and is **reported as sound** with no labels.
+  So is a block that's pressed flat. A copy is caught if the block has a neighbor or an ordinary
+  label. Such joins could be called multiply claimed, given a rule for skewed and collapsed cells.
 - **What are the file formats?** The spec gives none. A grid is multi-block Plot3D text, labels
   are in a second file, and the table uses CGNS's ranges and transforms, since those are what
-  aerodynamicists already have.
+  aerodynamicists already have. Some Plot3D writers' forms are refused: `1.0` or `1.0E+00` for a
+  whole number, Fortran's `4*0`, and a single block with no count. They could be read exactly.
 - **Does a label or a neighbor win, if a face has both?** Neither: both faces are multiply
   claimed. A label that won would silently close a C-grid's wake cut, and a neighbor that won
   would silently open a wall. A wall with no thickness is allowed, if both of its sides have a
@@ -14,8 +20,12 @@
   like any other face.
 - **Is a collapsed face a fault?** No. The spec counts "collapsed" apart from "faulty", so it's
   listed, and doesn't change the exit code.
-- **Should overlapping cells be found?** The spec only speaks of faces, so cells aren't examined.
-  Two faces connect even if their cells lie on the same side of them.
+- **Is a triangle the same face, whichever of its corners is doubled?** No, since the spec asks for
+  all four corners. Two such triangles are unmatched, with no note, and labels on both make the mesh
+  sound without `thin`. They could be reported as a label on a join.
+- **Are names that look alike the same label?** No, they're compared byte for byte. A name that has
+  an invisible character, such as the byte-order mark that `cat` leaves between two files, gives "is
+  labeled both wall and wall". Such names could be refused.
 
 ## Rules that must always hold
 
@@ -31,13 +41,12 @@
 ## Other rules
 
 - A collapsed face stays collapsed whatever labels it has, and is nobody's neighbor.
-- Two triangles only connect if the same corner is doubled in both.
 - Lines that give a face the same label may overlap. A name with `thin` and the same name without
   it are different labels.
 - A `thin` label on a face with no neighbor is an ordinary label.
 - A label's range may be written in either order, and has to enclose at least one face.
-- A region that's a rectangle is one patch, but a side that's folded onto itself is cut at the
-  fold. Any other shape is cut into rectangles, though not always the fewest.
+- A region that's a rectangle is one patch, but one that's folded onto itself is cut into two
+  halves. Any other shape is cut into rectangles, though not always the fewest.
 - Connections are listed by their lower block and side. The other rows are listed by kind, with the
   faults last, and then by block and side.
 - Periodic boundaries aren't found, since their points don't coincide. They need labels.

@@ -31,7 +31,8 @@ unmatched  1      imax  9:9  1:2  2:3  1
 ```
 
 It exits with 0 if the mesh is sound, 1 if any face is unmatched or multiply claimed (as here), 2 if
-an input is refused, and 3 if the output couldn't be written.
+an input is refused, and 3 if the output couldn't be written. If its reader goes away, as
+`| head` does, it ends quietly with 141.
 
 ## Input
 
@@ -55,13 +56,17 @@ may run backward. The transform says which way i, j and k run on in the donor: `
 
 | A face is | if |
 |-|-|
-| connected | just one other face has its four corners and edges, and neither has a label |
+| connected | just one other face has its four corners, their edges agree, and neither has a label |
 | labeled | it has one label and no neighbor, or it's one side of a thin wall |
 | collapsed | its corners are on one line, or two opposite corners meet |
 | unmatched | it has no label and no neighbor, or its neighbor has its corners but not its edges |
 | multiply-claimed | three or more faces coincide, it has two labels, or a label lies on a join |
 
-A grid of 119 million points, with 17 million outer faces, took 19 s and 5.4 GB.
+If several rows fit, a face is collapsed before anything else, then one side of a thin wall, and
+then multiply claimed.
+
+A grid of 119 million points, with 17 million outer faces, took 18 s and 5.5 GB. Each line of labels
+takes time for each face that it names, even if an earlier line named it too.
 
 ## What's proved, checked and tested
 
@@ -70,7 +75,8 @@ A grid of 119 million points, with 17 million outer faces, took 19 s and 5.4 GB.
 - Every patch lies on its block's side, and each of its faces is connected, labeled, collapsed or
   faulty by the table above. That goes for both ends of a connection.
 - Two faces connect only if the mapping takes each corner of one to a corner of the other that has
-  exactly the same coordinates. A step out of one block is a step into the other.
+  exactly the same coordinates. A step out of one block's indices is a step into the other's, though
+  their cells may overlap in space.
 - No join is missed. Two faces with the same corners and edges, that aren't collapsed and that no
   label or third face claims, are in a connection, however their blocks are turned.
 - The neighbor connects back by the inverse mapping, and by no other. Following a connection there
@@ -79,16 +85,18 @@ A grid of 119 million points, with 17 million outer faces, took 19 s and 5.4 GB.
 - A face that has an area is never called collapsed, for any 64-bit coordinates. It's faulty if it
   has no label and no neighbor, two labels, two neighbors, or a neighbor and a label that isn't
   thin.
-- The exit code is 1 if any outer face is faulty and 0 if none is, unless the output is lost (3). If
-  an input is refused, it's 2 and no report is made.
+- Unless output is lost, the whole report is printed, and the exit code is 1 if any outer face is
+  faulty and 0 if none is. If an input is refused, it's 2 and no report is made.
+- Each side lies along the axes, and at the end of its block, that its name says.
 
 Proved of the readers:
 
 - A grid is accepted only if every word is a whole number, and the grid holds exactly those numbers,
   with none left over or made up. A point's coordinates are where Plot3D's layout puts them.
 - A label's line is accepted only if it names at least one face, and only outer faces of the grid.
-  Ranges are taken as they're written. Adding a label marks just the faces of its patch, and never
-  replaces another label.
+- Every line of labels is applied, with its name, block, side, ranges and `thin` as they're written.
+  A face is unlabeled just if no line names it, and has one label just if all that do agree.
+- A comment hides nothing before its `#`, and nothing after its line.
 
 **Checked on every run,** before anything is printed. The checks are proved to mean what's said
 here, and a run that failed one would panic, with exit code 101:
@@ -100,11 +108,11 @@ here, and a run that failed one would panic, with exit code 101:
 **Only tested:**
 
 - That a run finishes: that valid input is accepted, and that the checks above pass.
-- Splitting the files into lines and dropping comments, a label's name, side and `thin`, and that
-  every line of labels is applied.
-- Which axes and end of a block each side's name stands for. The proofs take that as given.
-- The printed text, including the word for each kind of fault, the notes and the order of the rows.
-- That a region that's a rectangle is one patch.
+- That the files that are read are the ones named, and that splitting them loses no line or word.
+- The report's text: its ranges, transforms and counts, the word for each kind of fault, the notes
+  and the order of the rows.
+- That a region that's a rectangle is one patch, or two halves if it's folded onto itself.
+- The exit codes for lost output, and that a long label doesn't fill memory.
 
 The tests read the report back and compare it face by face with a slow model, on random meshes with
 small and with 64-bit coordinates. They also run the built program on four million points.
