@@ -62,8 +62,8 @@ may run backward. The transform says which way i, j and k run on in the donor: `
 | unmatched | it has no label and no neighbor, or its neighbor has its corners but not its edges |
 | multiply-claimed | three or more faces coincide, it has two labels, or a label lies on a join |
 
-If several rows fit, a face is collapsed before anything else, then one side of a thin wall, and
-then multiply claimed.
+If several rows fit, a face is collapsed before anything else, and then multiply claimed. The two
+sides of a thin wall don't count as a join.
 
 A grid of 119 million points, with 17 million outer faces, took 18 s and 5.5 GB. Each line of labels
 takes time for each face that it names, even if an earlier line named it too.
