@@ -7,22 +7,6 @@
   the file twice connects to its copy on all six sides, and is **reported as sound** with no labels.
   So is a block that's pressed flat. A copy is caught if the block has a neighbor or an ordinary
   label. Such joins could be called multiply claimed, given a rule for skewed and collapsed cells.
-- **What are the file formats?** The spec gives none. A grid is multi-block Plot3D text, labels
-  are in a second file, and the table uses CGNS's ranges and transforms, since those are what
-  aerodynamicists already have. Some Plot3D writers' forms are refused: `1.0` or `1.0E+00` for a
-  whole number, Fortran's `4*0`, and a single block with no count. They could be read exactly.
-- **Does a label or a neighbor win, if a face has both?** Neither: both faces are multiply
-  claimed. A label that won would silently close a C-grid's wake cut, and a neighbor that won
-  would silently open a wall. A wall with no thickness is allowed, if both of its sides have a
-  label that's marked `thin`.
-- **When is a face collapsed?** When its corners lie on one line or point, or two opposite corners
-  are the same point. A triangle, such as a face beside a polar axis, isn't collapsed, and connects
-  like any other face.
-- **Is a collapsed face a fault?** No. The spec counts "collapsed" apart from "faulty", so it's
-  listed, and doesn't change the exit code.
-- **Is a triangle the same face, whichever of its corners is doubled?** No, since the spec asks for
-  all four corners. Two such triangles are unmatched, with no note, and labels on both make the mesh
-  sound without `thin`. They could be reported as a label on a join.
 - **Are names that look alike the same label?** No, they're compared byte for byte. A name that has
   an invisible character, such as the byte-order mark that `cat` leaves between two files, gives "is
   labeled both wall and wall". Such names could be refused.
@@ -40,7 +24,17 @@
 
 ## Other rules
 
+- A grid is multi-block Plot3D text, labels are in a second file, and the table uses CGNS's ranges
+  and transforms.
+- These forms of Plot3D are refused: `1.0` or `1.0E+00` for a whole number, Fortran's `4*0`, and a
+  single block with no count.
+- A label on a join makes both faces multiply claimed, unless both have a label that's `thin`.
+- A face is collapsed if its corners lie on one line or point, or two opposite corners are the same
+  point. A triangle, such as a face beside a polar axis, isn't, and connects like any other face.
+- A collapsed face is listed, and doesn't change the exit code.
 - A collapsed face stays collapsed whatever labels it has, and is nobody's neighbor.
+- Triangles with different corners doubled are different faces. Without labels they're unmatched,
+  with no note, and their labels needn't be `thin`.
 - Lines that give a face the same label may overlap. A name with `thin` and the same name without
   it are different labels.
 - A `thin` label on a face with no neighbor is an ordinary label.
