@@ -76,12 +76,39 @@ fn is_same_ring(a: [Point], b: [Point]) -> Bool {
   places.any(start => [1, 3].any(step => places.all(n => a[n] == b[(start + step * n) % 4])))
 }
 
-// A face, with its corners and its different labels.
-data Known { face: Outer, ring: List<Point>, marks: List<(Text, Bool)> }
+fn step_inward(face: Outer, index: [Int; 3]) -> [Int; 3] {
+  var inner = index
+  inner[face.side / 2] += if face.side % 2 == 0 { 1 } else { -1 }
+  inner
+}
+
+// A face, with its corners, its cell's other corners and its different labels.
+data Known { face: Outer, ring: List<Point>, behind: List<Point>, marks: List<(Text, Bool)> }
 
 fn Known.surface(self) -> Text { "block {@face.block} {side_names[@face.side]}" }
 
 fn Known.is_thin(self) -> Bool { @marks.size == 1 and @marks[0].1 }
+
+// The dot product of a ring's normal with this cell's depth, added up an edge at a time.
+fn Known.height_over(self, ring: [Point]) -> Integer {
+  (u, v) = (vector(ring[0], ring[2]), vector(ring[1], ring[3]))
+  normal = [(1, 2), (2, 0), (0, 1)].map(((m, n)) => u[m].mul(v[n]).sub(u[n].mul(v[m])))
+  var height = Integer.from_int(0)
+  for n, corner in @ring {
+    for axis, length in vector(corner, @behind[n]) { height = height.add(length.mul(normal[axis])) }
+  }
+
+  height
+}
+
+// Returns none if the two cells lie on opposite sides of their face.
+fn clash(own: Known, other: Known) -> Text? {
+  match own.height_over(own.ring).mul(other.height_over(own.ring)).sign() {
+    0 => "multiply-claimed meets {other.surface()} at a flat cell"
+    1 => "multiply-claimed overlaps {other.surface()}"
+    else => none
+  }
+}
 
 // Returns each face's kind, followed by its note, or by its donor if it's connected.
 pub fn describe_all(mesh: Grid, tags: [Tag]) -> Map<Outer, Text> {
@@ -89,6 +116,7 @@ pub fn describe_all(mesh: Grid, tags: [Tag]) -> Map<Outer, Text> {
   known = sides(mesh).flat_map(side => side.faces()).map(face => Known {
     face,
     ring: corner_indices(face).map(index => position(mesh, face.block, index)),
+    behind: corner_indices(face).map(index => position(mesh, face.block, step_inward(face, index))),
     marks: Set.of(covered.filter(each => each.0.has(face)).map(each => each.1)).keys(),
   })
 
@@ -125,11 +153,12 @@ fn describe(own: Known, others: [Known]) -> Text {
     rest = if others.size == 2 { "1 other" } else { "{others.size - 1} others" }
     "multiply-claimed meets {other.surface()} and {rest}"
   } else if own.is_thin() and other.is_thin() {
+    if is_same_ring(own.ring, other.ring) and clash(own, other) is some(fault) { return fault }
     "labeled {own.marks[0].0}"
   } else if (own.marks + other.marks).first() is some((name, _)) {
     "multiply-claimed meets {other.surface()} across the label {name}"
   } else if is_same_ring(own.ring, other.ring) {
-    "connected {other.face.block} {side_names[other.face.side]}"
+    clash(own, other) else "connected {other.face.block} {side_names[other.face.side]}"
   } else {
     "unmatched has the corners of {other.surface()}, but not its edges"
   }

@@ -141,6 +141,7 @@ fn expect_agreement(mesh: Grid, tags: [Tag]) -> Map<Outer, Text> {
 }
 
 const all_kinds: List<Text> = ["connected", "labeled", "collapsed", "unmatched", "multiply-claimed"]
+const clash_notes: List<Text> = ["overlaps", "at a flat cell"]
 
 fn label_line(mesh: Grid, tag: Tag) -> Text {
   Range { block, side, from, to } = tag.range
@@ -246,6 +247,26 @@ test "the random meshes have every kind of face, and every note" {
   for words in ["its edges", "1 other", "others", "labeled both", "without thin", "across"] {
     expect (words, seen.any(each => each.contains(words))) == (words, true)
   }
+
+  for words in clash_notes { expect seen.count(each => each.contains(words)) >= 20 }
+}
+
+// Two cells of any shape that share a face, which may be a thin wall, and are turned in any way.
+fn random_pair(seed: Int) -> (Grid, List<Tag>) {
+  var rng = random.new(seed)
+  turns = meshes.all_transforms()
+  both = meshes.block(at(3, 2, 2), (_, _, _) => point(rng.below(3), rng.below(3), rng.below(3)))
+  cells = [0, 1].map(n => meshes.block(at(2, 2, 2), (i, j, k) => both.point(at(i + n, j, k))))
+  mesh = Grid { blocks: cells.map(cell => meshes.turned(cell, turns[rng.below(48)])) }
+  if rng.chance(0.5) { return (mesh, []) }
+  (mesh, model.sides(mesh).map(range => Tag { range, name: "wall", is_thin: true }))
+}
+
+test "two cells of any shape and size agree with the model" (seed: Int) {
+  set_time_limit(120s)
+  (mesh, tags) = random_pair(seed)
+  _ = expect_agreement(mesh, tags)
+  _ = expect_agreement(magnified(mesh, seed), tags)
 }
 
 test "an O-grid and a C-grid agree with the model, however they're turned" {
