@@ -93,6 +93,32 @@ pub fn c_grid() -> Block {
   )
 }
 
+// The ways to move a plane that undo themselves, and so can fold a side onto itself.
+pub type Fold = mirror_i | mirror_j | half_turn | diagonal | other_diagonal
+
+// A slab whose kmin has a rectangle of points, from `low` to `high`, that's folded onto itself. The
+// cells of the two halves lie on opposite sides of it, unless they're to overlap.
+pub fn folded(fold: Fold, low: (Int, Int), high: (Int, Int), overlaps: Bool = false) -> Block {
+  block(at(high.0, high.1, 2), (i, j, k) => {
+    image = match fold {
+      :mirror_i => (low.0 + high.0 - i, j)
+      :mirror_j => (i, low.1 + high.1 - j)
+      :half_turn => (low.0 + high.0 - i, low.1 + high.1 - j)
+      :diagonal => (low.0 + j - low.1, low.1 + i - low.0)
+      :other_diagonal => (high.0 + low.1 - j, high.0 + low.1 - i)
+    }
+
+    is_moved = (k == 1 or not overlaps) and i >= low.0 and j >= low.1 and image < (i, j)
+    (x, y) = if is_moved { image } else { (i, j) }
+    z = x * x + y * y  // On a bowl, no three points are in line.
+    if overlaps { return point(x, y, z + k) }
+
+    // A point and its image go opposite ways, along a line that's parallel to no face.
+    lift = (k - 1) * (10 * (i - image.0) + j - image.1)
+    point(x + lift, y + 100 * lift, z + 10_000 * lift)
+  })
+}
+
 pub fn as_plot3d(mesh: Grid) -> Text {
   var text = "{mesh.blocks.size}\n"
   for part in mesh.blocks { text.add("{part.last.i} {part.last.j} {part.last.k}\n") }

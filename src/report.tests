@@ -3,7 +3,7 @@
 import random
 import ./grid { Grid, Point }
 import ./labels
-import ./meshes { as_plot3d, at, point }
+import ./meshes { Fold, as_plot3d, at, point }
 import ./model { Outer, Range, Tag, corner_indices, position, side_names }
 
 fn number(word: Str) -> Int { word.to_int() else panic("not a number") }
@@ -275,12 +275,25 @@ test "an O-grid and a C-grid agree with the model, however they're turned" {
   _ = expect_agreement(Grid { blocks: [block] }, [])
 }
 
-// A slab whose kmin has two rectangles of points, both 3 by 4, that are made to coincide.
-fn seamed(start: [Int; 2], is_swapped: Bool, flips_i: Bool, flips_j: Bool) -> Grid {
+fn expect_no_clash(mesh: Grid) {
+  for _, kind in expect_agreement(mesh, []) {
+    expect not clash_notes.any(words => kind.contains(words))
+  }
+}
+
+// A slab whose kmin has two rectangles of points, both 3 by 4, that are made to coincide. The
+// second's cells hang below them, unless they're to overlap the first's.
+fn seamed(
+  start: [Int; 2],
+  is_swapped: Bool,
+  flips_i: Bool,
+  flips_j: Bool,
+  overlaps: Bool = false,
+) -> Grid {
   slab = meshes.block(at(9, 9, 2), (i, j, k) => {
     (u, v) = if is_swapped { (j - start[1], i - start[0]) } else { (i - start[0], j - start[1]) }
-    if k == 1 and 0 <= u <= 2 and 0 <= v <= 3 {
-      point(if flips_i { 3 - u } else { 1 + u }, if flips_j { 5 - v } else { 2 + v }, 1)
+    if (k == 1 or not overlaps) and 0 <= u <= 2 and 0 <= v <= 3 {
+      point(if flips_i { 3 - u } else { 1 + u }, if flips_j { 5 - v } else { 2 + v }, 3 - 2 * k)
     } else {
       point(i, j, k)
     }
@@ -291,32 +304,15 @@ fn seamed(start: [Int; 2], is_swapped: Bool, flips_i: Bool, flips_j: Bool) -> Gr
 
 test "two rectangles of one side join in one patch, wherever they are and however they meet" {
   start = each([5, 1], [5, 2], [6, 3], [5, 6], [1, 6], [2, 6], [3, 6], [4, 3], [4, 4])
-  _ = expect_agreement(seamed(start, each(false, true), each(false, true), each(false, true)), [])
-}
-
-// The ways to move a plane that undo themselves, and so can fold a side onto itself.
-type Fold = mirror_i | mirror_j | half_turn | diagonal | other_diagonal
-
-// A slab whose kmin has a rectangle of points, from `low` to `high`, that's folded onto itself.
-fn folded(fold: Fold, low: (Int, Int), high: (Int, Int)) -> Grid {
-  slab = meshes.block(at(high.0, high.1, 2), (i, j, k) => {
-    image = match fold {
-      :mirror_i => (low.0 + high.0 - i, j)
-      :mirror_j => (i, low.1 + high.1 - j)
-      :half_turn => (low.0 + high.0 - i, low.1 + high.1 - j)
-      :diagonal => (low.0 + j - low.1, low.1 + i - low.0)
-      :other_diagonal => (high.0 + low.1 - j, high.0 + low.1 - i)
-    }
-
-    (x, y) = if k == 1 and i >= low.0 and j >= low.1 and image < (i, j) { image } else { (i, j) }
-    point(x, y, x * x + y * y + k)  // On a bowl, no three points are in line.
-  })
-
-  Grid { blocks: [slab] }
+  (is_swapped, flips_i, flips_j) = (each(false, true), each(false, true), each(false, true))
+  expect_no_clash(seamed(start, is_swapped, flips_i, flips_j))
+  _ = expect_agreement(seamed(start, is_swapped, flips_i, flips_j, overlaps: true), [])
 }
 
 test "a folded rectangle is cut in two, whatever its size, its place and its fold" {
   low = (each(1, 2), each(1, 2))
   high = (low.0 + each(1..=4), low.1 + each(1..=4))
-  _ = expect_agreement(folded(each(Fold.all), low, high), [])
+  fold = each(Fold.all)
+  expect_no_clash(Grid { blocks: [meshes.folded(fold, low, high)] })
+  _ = expect_agreement(Grid { blocks: [meshes.folded(fold, low, high, overlaps: true)] }, [])
 }

@@ -56,7 +56,7 @@ test "a side that's folded shut is cut at the fold" {
 
 test "a side that meets itself upside down is one patch, however it's turned" {
   band = meshes.block(at(5, 2, 3), (i, j, k) => {
-    if j == 1 and i >= 4 { point(i - 3, 1, 4 - k) } else { point(i, j + Int(i == 3) * 5, k) }
+    if i >= 4 { point(i - 3, 2 - j, 4 - k) } else { point(i, j + Int(i == 3) * 5, k) }
   })
 
   found = ends([meshes.turned(band, meshes.all_transforms()[each(0..48)])])
@@ -66,7 +66,7 @@ test "a side that meets itself upside down is one patch, however it's turned" {
 test "a side that meets itself by a half turn is one patch, however it's turned" {
   rows = each(2, 3)
   band = meshes.block(at(5, 2, rows + 1), (i, j, k) => {
-    if j == 1 and i >= 4 { point(6 - i, 1, rows + 2 - k) } else { point(i, j + Int(i == 3) * 5, k) }
+    if i >= 4 { point(6 - i, 2 - j, rows + 2 - k) } else { point(i, j + Int(i == 3) * 5, k) }
   })
 
   found = ends([meshes.turned(band, meshes.all_transforms()[each(0..48)])])
@@ -74,10 +74,7 @@ test "a side that meets itself by a half turn is one patch, however it's turned"
 }
 
 test "a side that's folded shut by a half turn is cut in two, however it's turned" {
-  slab = meshes.block(at(3, 4, 2), (i, j, k) => {
-    if k == 1 and (i, j) > (4 - i, 5 - j) { point(4 - i, 5 - j, 1) } else { point(i, j, k) }
-  })
-
+  slab = meshes.folded(:half_turn, (1, 1), (3, 4))
   found = ends([meshes.turned(slab, meshes.all_transforms()[each(0..48)])])
   expect found.map(((near, _)) => near.face_count()) == [3]
 }
