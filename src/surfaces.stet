@@ -1,4 +1,5 @@
 // The outside of a block: its six sides, their cell faces, and rectangles of those faces.
+import ./cells { Cell }
 import ./grid { Grid }
 import ./indices { Axis, Direction, ExactIndex, Index }
 import ./quads { Quad }
@@ -97,6 +98,21 @@ pub spec fn Face.shape(self, mesh: Grid) -> Quad {
       mesh.point_at(block, @corner(3)),
     ],
   }
+}
+
+pub spec fn Face.cell_shape(self, mesh: Grid) -> Cell {
+  block = @surface.block
+  outward = @surface.side.outward()
+  back = Quad {
+    corners: [
+      mesh.point_at(block, @corner(0).stepped(outward, -1)),
+      mesh.point_at(block, @corner(1).stepped(outward, -1)),
+      mesh.point_at(block, @corner(2).stepped(outward, -1)),
+      mesh.point_at(block, @corner(3).stepped(outward, -1)),
+    ],
+  }
+
+  Cell { face: @shape(mesh), back }
 }
 
 pub spec fn Face.has_corner(self, index: Index) -> Bool {

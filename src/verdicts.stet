@@ -1,11 +1,13 @@
 // Decides what becomes of one outer face.
 part proofs/verdicts
 
-import ./grid { Grid }
+import ./cells { Contact }
+import ./grid { Grid, Point }
 import ./indices { Mapping }
 import ./labels { Labels, Name }
 import ./matching { Census, coincide, is_alone, is_link, is_only_neighbor }
 import ./quads
+import ./space { ExactVector }
 import ./surfaces { Face, Surface }
 
 pub type Verdict = connected(neighbor: Face, mapping: Mapping) | unconnected(Status)
@@ -22,9 +24,15 @@ pub type Fault =
 
 // The rules below only speak of the grid and its labels, and not of how neighbors are found.
 
+// Whether the faces' edges agree, and their cells lie in this way.
+spec fn meet_as(mesh: Grid, face: Face, neighbor: Face, contact: Contact) -> Bool {
+  face.shape(mesh).has_same_edges(neighbor.shape(mesh))
+    and face.cell_shape(mesh).exact_contact(neighbor.cell_shape(mesh)) == contact
+}
+
 pub spec fn should_connect(mesh: Grid, labeling: Labels, face: Face, neighbor: Face) -> Bool {
   is_only_neighbor(mesh, face, neighbor)
-    and face.shape(mesh).has_same_edges(neighbor.shape(mesh))
+    and meet_as(mesh, face, neighbor, :opposite)
     and labeling.of(face) is :unlabeled
     and labeling.of(neighbor) is :unlabeled
 }
@@ -37,6 +45,8 @@ spec fn is_boundary(mesh: Grid, labeling: Labels, face: Face) -> Bool {
         and label.is_thin
         and labeling.of(neighbor) is :one(other)
         and other.is_thin
+        and not meet_as(mesh, face, neighbor, :overlapping)
+        and not meet_as(mesh, face, neighbor, :flat)
     })
 }
 

@@ -15,6 +15,7 @@ pub proof fn neighbor_connects_back(
 
   matching.link_leads_back(mesh, face, neighbor, there, back)
   matching.link_keeps_edges(mesh, neighbor, face, back)
+  cells.contact_is_mutual(face.cell_shape(mesh), neighbor.cell_shape(mesh))
   prove every other: Face { other == face or not coincide(mesh, neighbor, other) } by {
     prove other == neighbor or not coincide(mesh, face, other)
   }
@@ -62,6 +63,27 @@ pub proof fn a_face_claimed_twice_is_not_sound(
   claim not is_sound(mesh, labeling, face)
 
   quads.area_is_not_degenerate(face.shape(mesh))
+}
+
+// Cells on the same side of a wall would let air through it, and those on either side of it join.
+pub proof fn only_cells_across_a_plane_join(
+  mesh: Grid,
+  labeling: Labels,
+  face: Face,
+  neighbor: Face,
+  origin: Point,
+  up: ExactVector,
+) {
+  require is_only_neighbor(mesh, face, neighbor), face.shape(mesh).has_area()
+  require face.shape(mesh).has_same_edges(neighbor.shape(mesh))
+  require face.cell_shape(mesh).stands_on(origin, up)
+  claim if neighbor.cell_shape(mesh).stands_on(origin, up) { not is_sound(mesh, labeling, face) }
+  claim if neighbor.cell_shape(mesh).stands_on(origin, up.times(-1)) {
+    should_connect(mesh, labeling, face, neighbor)
+      == (labeling.of(face) is :unlabeled and labeling.of(neighbor) is :unlabeled)
+  }
+
+  cells.a_plane_decides(face.cell_shape(mesh), neighbor.cell_shape(mesh), origin, up)
 }
 
 spec fn shares_corners(mesh: Grid, face: Face, other: Face) -> Bool {
