@@ -27,3 +27,104 @@ pub spec fn ExactVector.cross(self, other: ExactVector) -> ExactVector {
     z: @x * other.y - @y * other.x,
   }
 }
+
+spec fn triple(u: ExactVector, v: ExactVector, w: ExactVector) -> Int { u.cross(v).dot(w) }
+
+// It's wide enough for the sum of four differences between coordinates.
+pub type Length = i128 where -(1 << 66) < it < 1 << 66
+
+pub data Vector { x: Length, y: Length, z: Length }
+
+pub spec fn Vector.exact(self) -> ExactVector { ExactVector { x: @x, y: @y, z: @z } }
+
+pub fn Vector.between(from: Point, to: Point) -> Vector {
+  Vector { x: i128(to.x) - from.x, y: i128(to.y) - from.y, z: i128(to.z) - from.z }
+}
+
+pub fn Vector.plus(self, other: Vector) -> Vector {
+  Vector { x: @x + other.x, y: @y + other.y, z: @z + other.z }
+}
+
+const base: i128 = 1 << 33
+
+// Returns the sign of (u × v) · w. That number may need 200 bits, so it's worked out as in long
+// multiplication, with two digits for each length. A big.Integer would allocate at every step.
+pub fn orientation(u: Vector, v: Vector, w: Vector) -> Int {
+  claim result == triple(u.exact(), v.exact(), w.exact()).sign()
+  claim never panics
+
+  (u1, u0) = u.digits()
+  (v1, v0) = v.digits()
+  (w1, w0) = w.digits()
+  proof columns_add_up(u1.exact(), u0.exact(), v1.exact(), v0.exact(), w1.exact(), w0.exact())
+  sign_of_columns(
+    volume(u1, v1, w1),
+    volume(u1, v1, w0) + volume(u1, v0, w1) + volume(u0, v1, w1),
+    volume(u1, v0, w0) + volume(u0, v1, w0) + volume(u0, v0, w1),
+    volume(u0, v0, w0),
+  )
+}
+
+type Digit = Int where -base < it < base
+
+data ShortVector { x: Digit, y: Digit, z: Digit }
+
+spec fn ShortVector.exact(self) -> ExactVector { ExactVector { x: @x, y: @y, z: @z } }
+
+spec fn from_digits(high: ExactVector, low: ExactVector) -> ExactVector {
+  high.times(base).plus(low)
+}
+
+fn Vector.digits(self) -> (ShortVector, ShortVector) {
+  claim from_digits(result.0.exact(), result.1.exact()) == @exact()
+
+  high = ShortVector { x: Int(@x / base), y: Int(@y / base), z: Int(@z / base) }
+  low = ShortVector { x: Int(@x % base), y: Int(@y % base), z: Int(@z % base) }
+  (high, low)
+}
+
+fn volume(u: ShortVector, v: ShortVector, w: ShortVector) -> i128 {
+  claim result == triple(u.exact(), v.exact(), w.exact()) and -(1 << 102) < result < 1 << 102
+
+  prism(i128(u.y) * v.z - i128(u.z) * v.y, w.x)
+    + prism(i128(u.z) * v.x - i128(u.x) * v.z, w.y)
+    + prism(i128(u.x) * v.y - i128(u.y) * v.x, w.z)
+}
+
+type Area = i128 where -(1 << 67) < it < 1 << 67
+
+fn prism(area: Area, height: Digit) -> i128 {
+  claim result == area * height and -(1 << 100) < result < 1 << 100
+
+  area * height
+}
+
+// Once the carries are done, the highest digit that isn't zero outweighs all of those below it.
+fn sign_of_columns(c3: i128, c2: i128, c1: i128, c0: i128) -> Int {
+  spec total = ((c3 * base + c2) * base + c1) * base + c0
+  claim result == Int(total > 0) - Int(total < 0)
+
+  sum1 = c1 + c0 / base
+  sum2 = c2 + sum1 / base
+  sum3 = c3 + sum2 / base
+  for digit in [sum3, sum2 % base, sum1 % base, c0 % base] {
+    if digit != 0 { return Int(digit.sign()) }
+  }
+
+  0
+}
+
+proof fn columns_add_up(
+  u1: ExactVector,
+  u0: ExactVector,
+  v1: ExactVector,
+  v0: ExactVector,
+  w1: ExactVector,
+  w0: ExactVector,
+) {
+  spec c3 = triple(u1, v1, w1)
+  spec c2 = triple(u1, v1, w0) + triple(u1, v0, w1) + triple(u0, v1, w1)
+  spec c1 = triple(u1, v0, w0) + triple(u0, v1, w0) + triple(u0, v0, w1)
+  claim triple(from_digits(u1, u0), from_digits(v1, v0), from_digits(w1, w0))
+    == ((c3 * base + c2) * base + c1) * base + triple(u0, v0, w0)
+}

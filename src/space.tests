@@ -1,0 +1,17 @@
+fn vector(x: Length, y: Length, z: Length) -> Vector { Vector { x, y, z } }
+
+const longest: Length = (1 << 66) - 1
+
+test "right-handed vectors are positive, left-handed ones negative, and those in a plane zero" {
+  size: Length = each(1, base - 1, base, longest)
+  (x, y, z) = (vector(size, 0, 0), vector(0, size, 0), vector(0, 0, size))
+  expect orientation(x, y, z) == 1
+  expect orientation(y, x, z) == -1
+  expect orientation(x, y, vector(size, -size, 0)) == 0
+}
+
+test "the longest vectors are told from a plane that they miss by 1" {
+  (u, v) = (vector(longest, longest - 1, 1 - longest), vector(longest - 1, longest - 2, longest))
+  miss = each(-1, 0, 1)
+  expect orientation(v, u, Vector { ..u, z: u.z + miss }) == miss
+}
