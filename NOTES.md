@@ -2,22 +2,18 @@
 
 ## Open questions about the spec
 
-- **Should overlapping cells be found?** The spec only speaks of faces, so cells aren't examined,
-  and two faces connect even if their cells lie on the same side of them. So a lone block that's in
-  the file twice connects to its copy on all six sides, and is **reported as sound** with no labels.
-  So is a block that's pressed flat. A copy is caught if the block has a neighbor or an ordinary
-  label. Such joins could be called multiply claimed, given a rule for skewed and collapsed cells.
 - **Are names that look alike the same label?** No, they're compared byte for byte. A name that has
   an invisible character, such as the byte-order mark that `cat` leaves between two files, gives "is
   labeled both wall and wall". Such names could be refused.
 
 ## Rules that must always hold
 
-1. Two faces connect only when all four corners agree exactly.
+1. Two faces connect only when all four corners agree exactly, and their cells lie on opposite sides
+   of them.
 2. Following a connection there and back returns the same indices.
 3. Every outer cell face is accounted for once, as connected, labeled, collapsed or faulty.
-4. No join is missed: two faces that coincide, and that nothing else claims, are connected,
-   however their blocks are turned.
+4. No true join is missed: two faces that coincide, whose cells lie on opposite sides and that
+   nothing else claims, are connected, however their blocks are turned or mirrored.
 5. A mesh with a hole, or with a face that's claimed twice, is never reported as sound.
 6. A grid with too few, too many or fractional numbers is refused, and so is a label that doesn't
    fit the grid. Nothing is rounded or guessed at.

@@ -56,14 +56,28 @@ may run backward. The transform says which way i, j and k run on in the donor: `
 
 | A face is | if |
 |-|-|
-| connected | just one other face has its four corners, their edges agree, and neither has a label |
+| connected | just one other face has its four corners, their edges agree, their cells lie on opposite sides, and neither has a label |
 | labeled | it has one label and no neighbor, or it's one side of a thin wall |
 | collapsed | its corners are on one line, or two opposite corners meet |
 | unmatched | it has no label and no neighbor, or its neighbor has its corners but not its edges |
-| multiply-claimed | three or more faces coincide, it has two labels, or a label lies on a join |
+| multiply-claimed | three or more faces coincide, it has two labels, a label lies on a join, or its cell and its neighbor's overlap or one is flat |
 
 If several rows fit, a face is collapsed before anything else, and then multiply claimed. The two
 sides of a thin wall don't count as a join.
+
+**Which side a cell is on** is decided exactly. With a face's corners a, b, c and d in order, its
+normal is (c − a) × (d − b). A cell's depth is the sum of its four edges that run from the face's
+corners one index step into its block. That one normal has a dot product with each cell's depth:
+
+| If | the two faces are | with a note such as |
+|-|-|-|
+| one is positive and one negative | connected, or labeled in a thin wall | |
+| both are positive, or both negative | multiply-claimed | `overlaps block 2 imin` |
+| either is zero | multiply-claimed | `meets block 1 kmax at a flat cell` |
+
+This applies to two faces whose edges agree, and that would otherwise be connected or be a thin
+wall. Blocks may be right- or left-handed. **Cells that overlap without sharing an outer face aren't
+found.**
 
 A grid of 119 million points, with 17 million outer faces, took 18 s and 5.5 GB. Each line of labels
 takes time for each face that it names, even if an earlier line named it too.
@@ -75,10 +89,15 @@ takes time for each face that it names, even if an earlier line named it too.
 - Every patch lies on its block's side, and each of its faces is connected, labeled, collapsed or
   faulty by the table above. That goes for both ends of a connection.
 - Two faces connect only if the mapping takes each corner of one to a corner of the other that has
-  exactly the same coordinates. A step out of one block's indices is a step into the other's, though
-  their cells may overlap in space.
-- No join is missed. Two faces with the same corners and edges, that aren't collapsed and that no
-  label or third face claims, are in a connection, however their blocks are turned.
+  exactly the same coordinates. A step out of one block's indices is a step into the other's.
+- Two faces connect only if their cells lie on opposite sides of them by the rule above, for any
+  64-bit coordinates. The same goes for a thin wall whose edges agree, and the rule gives the same
+  answer from either face.
+- If a face has an area and lies in a plane, the rule agrees with that plane: cells that stand on
+  the same side of it overlap, and cells that stand on either side of it are opposite.
+- No true join is missed. Two faces with the same corners and edges, whose cells lie on opposite
+  sides, that aren't collapsed and that no label or third face claims, are in a connection, however
+  their blocks are turned or mirrored.
 - The neighbor connects back by the inverse mapping, and by no other. Following a connection there
   and back returns the same indices, and takes the indices of its patch, and no others, into the
   donor's range.

@@ -3,7 +3,7 @@ part proofs/cells
 
 import ./grid { Point }
 import ./quads { Quad }
-import ./space { ExactVector, arrow }
+import ./space { ExactVector, Vector, arrow }
 
 // The cell behind an outer face. Each corner of `back` is one index step from that of `face`.
 pub data Cell { face: Quad, back: Quad }
@@ -15,10 +15,10 @@ spec fn normal(face: Quad) -> ExactVector {
   arrow(a, c).cross(arrow(b, d))
 }
 
-spec fn Cell.edge(self, n: Int) -> ExactVector { arrow(@face.corners[n], @back.corners[n]) }
-
 spec fn Cell.exact_depth(self) -> ExactVector {
-  @edge(0).plus(@edge(1)).plus(@edge(2)).plus(@edge(3))
+  [a, b, c, d] = @face.corners
+  [e, f, g, h] = @back.corners
+  arrow(a, e).plus(arrow(b, f)).plus(arrow(c, g)).plus(arrow(d, h))
 }
 
 // Both depths are measured along the one normal, so it doesn't matter which way that points.
@@ -35,3 +35,22 @@ pub spec fn Cell.exact_contact(self, other: Cell) -> Contact {
     :opposite
   }
 }
+
+pub fn Cell.contact(self, other: Cell) -> Contact {
+  claim result == @exact_contact(other)
+  claim never panics
+
+  [a, b, c, d] = @face.corners
+  (first, second) = (Vector.between(a, c), Vector.between(b, d))
+  here = space.orientation(first, second, @depth())
+  there = space.orientation(first, second, other.depth())
+  if here == 0 or there == 0 { :flat } else if here == there { :overlapping } else { :opposite }
+}
+
+fn Cell.depth(self) -> Vector {
+  claim result.exact() == @exact_depth()
+
+  @edge(0).plus(@edge(1)).plus(@edge(2)).plus(@edge(3))
+}
+
+fn Cell.edge(self, n: Int) -> Vector { Vector.between(@face.corners[n], @back.corners[n]) }

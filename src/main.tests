@@ -289,6 +289,15 @@ test "a thin wall doesn't hide cells that overlap" with scenarios {
   })
 }
 
+test "cells aren't compared if the edges differ, or a label lies on the join" with scenarios {
+  with_grid([meshes.twisted_cube(), cube(0)], () => {
+    expect run_labeled("").stdout.contains("has the corners of block 1 imax, but not its edges")
+    expect run_labeled("a 1 imax thin\nb 2 imax thin").stdout.contains(" 2 labeled,")
+    expect run_labeled("").stdout.contains("overlaps block 1 imin")
+    expect run_labeled("a 1 imin thin").stdout.count("imin across the label a") == 2
+  })
+}
+
 // Stretches a unit cube until its edges take 60 bits, while its volume stays tiny.
 fn sheared(x: Int, y: Int, z: Int) -> Point {
   point(

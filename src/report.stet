@@ -63,6 +63,7 @@ fn kind_of(status: Status) -> Kind {
     :collapsed => :collapsed
     :faulty(:unmatched | :twisted(_)) => :unmatched
     :faulty(:crowded(_, _) | :two_labels(_, _) | :label_on_join(_, _)) => :multiply_claimed
+    :faulty(:overlap(_) | :flat_cell(_)) => :multiply_claimed
   }
 }
 
@@ -79,6 +80,8 @@ fn note(status: Status) -> Text? {
       "is labeled both {first} and {second}"
     }
     :faulty(:label_on_join(name, neighbor)) => "meets {named(neighbor)} across the label {name}"
+    :faulty(:overlap(neighbor)) => "overlaps {named(neighbor)}"
+    :faulty(:flat_cell(neighbor)) => "meets {named(neighbor)} at a flat cell"
   }
 }
 

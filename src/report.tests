@@ -185,9 +185,12 @@ fn random_part(edit rng: random.Rng, side: Range) -> Range {
 fn random_case(warp: Warp, seed: Int) -> (Grid, List<Tag>) {
   var rng = random.new(seed)
   turns = meshes.all_transforms()
+  var top = 0
   blocks = List.filled_by(rng.between(1, 4), _ => {
-    (x, y, z) = (rng.below(3), rng.below(2), rng.below(2))
+    // Blocks that are placed at random mostly overlap, so some are stacked to make true joins.
+    (x, y, z) = (rng.below(3), rng.below(2), if rng.chance(0.5) { top } else { rng.below(2) })
     last = at(rng.between(2, 5), rng.between(2, 3), rng.between(2, 3))
+    top = z + last.k - 1
     plain = meshes.block(last, (i, j, k) => warped(warp, x + i - 1, y + j - 1, z + k - 1))
     meshes.turned(plain, turns[rng.below(48)])
   })
@@ -237,7 +240,7 @@ test "the report agrees with the model on huge coordinates" (warp: Warp, seed: I
 test "the random meshes have every kind of face, and every note" {
   var seen = List<Text>()
   for warp in Warp.all {
-    for seed in 0..8 {
+    for seed in 0..16 {
       (mesh, tags) = random_case(warp, seed)
       seen.append(expect_agreement(mesh, tags).values())
     }

@@ -140,6 +140,13 @@ pub fn Face.quad(self, mesh: Grid) -> Quad {
   Quad { corners: [block.point(a), block.point(b), block.point(c), block.point(d)] }
 }
 
+pub fn Face.cell(self, mesh: Grid) -> Cell {
+  claim result == @cell_shape(mesh)
+
+  back = Face { ..self, low: @low.stepped(@surface.side.outward(), -1) }
+  Cell { face: @quad(mesh), back: back.quad(mesh) }
+}
+
 // The rectangle of faces between two points of a side.
 pub data Patch { surface: Surface, low: Index, high: Index }
   where low.i <= high.i, low.j <= high.j, low.k <= high.k

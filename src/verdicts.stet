@@ -21,6 +21,8 @@ pub type Fault =
   | crowded(first_neighbor: Surface, neighbor_count: Int)
   | two_labels(Name, Name)
   | label_on_join(name: Name, neighbor: Surface)  // The label may be on either face.
+  | overlap(neighbor: Surface)                    // The two cells are on the same side of the face.
+  | flat_cell(neighbor: Surface)                  // Either cell may be the flat one.
 
 // The rules below only speak of the grid and its labels, and not of how neighbors are found.
 
@@ -77,6 +79,25 @@ spec fn Fault.fits(self, mesh: Grid, labeling: Labels, face: Face) -> Bool {
         and neighbor.surface == surface
         and not (labeling.of(face) is :unlabeled and labeling.of(neighbor) is :unlabeled)
     }
+    :overlap(surface) => clashes_with(mesh, labeling, face, surface, :overlapping)
+    :flat_cell(surface) => clashes_with(mesh, labeling, face, surface, :flat)
+  }
+}
+
+// Whether the face would be one side of a join or of a thin wall, but for how the two cells lie.
+spec fn clashes_with(
+  mesh: Grid,
+  labeling: Labels,
+  face: Face,
+  surface: Surface,
+  contact: Contact,
+) -> Bool {
+  any neighbor: Face {
+    is_only_neighbor(mesh, face, neighbor)
+      and neighbor.surface == surface
+      and meet_as(mesh, face, neighbor, contact)
+      and ((labeling.of(face) is :unlabeled and labeling.of(neighbor) is :unlabeled)
+        or (labeling.of(face).is_thin() and labeling.of(neighbor).is_thin()))
   }
 }
 
@@ -154,6 +175,11 @@ pub fn judge(mesh: Grid, census: Census, labeling: Labels, face: Face) -> Verdic
     :one(neighbor) => {
       other_side = labeling.of(neighbor)
       if marking is :one(own) and own.is_thin and other_side.is_thin() {
+        if clash(mesh, face, neighbor) is some(fault)
+            and matching.link(mesh, face, neighbor) is not none {
+          return faulty(fault)
+        }
+
         return :unconnected(:labeled(own.name))
       }
 
@@ -162,8 +188,18 @@ pub fn judge(mesh: Grid, census: Census, labeling: Labels, face: Face) -> Verdic
       }
 
       mapping = matching.link(mesh, face, neighbor) else return faulty(:twisted(neighbor.surface))
+      if clash(mesh, face, neighbor) is some(fault) { return faulty(fault) }
       :connected(neighbor, mapping)
     }
+  }
+}
+
+// Returns none if the two faces' cells lie on opposite sides of the first.
+fn clash(mesh: Grid, face: Face, neighbor: Face) -> Fault? {
+  match face.cell(mesh).contact(neighbor.cell(mesh)) {
+    :opposite => none
+    :overlapping => :overlap(neighbor.surface)
+    :flat => :flat_cell(neighbor.surface)
   }
 }
 

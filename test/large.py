@@ -66,6 +66,10 @@ copies = 20_000 * SCALE
 cube = box([0, 1], [0, 1], [0, 1])
 check("one block many times", [cube] * copies, [], 1, 0, {"multiply-claimed": 6 * copies})
 
+slab = box(range(200 * SCALE + 1), range(201), [0, 1])
+faces = 2 * (200 * SCALE * 201 + 200)
+check("a large block twice", [slab] * 2, [], 1, 0, {"multiply-claimed": 2 * faces})
+
 # Every face of kmin is a patch of its own.
 side = 300 * SCALE
 labels = [f"wall 1 {name}" for name in ["imin", "imax", "jmin", "jmax", "kmax"]]
