@@ -131,6 +131,38 @@ test "a face with two labels is multiply claimed" with scenarios {
   })
 }
 
+test "label files that each begin with a byte-order mark can be joined" with scenarios {
+  expected = """
+    #        block  side  i    j    k    faces  note
+    labeled  1      imin  1:1  1:2  1:2  1      wall
+    labeled  1      imax  2:2  1:2  1:2  1      wall
+    labeled  1      jmin  1:2  1:1  1:2  1      wall
+    labeled  1      jmax  1:2  2:2  1:2  1      wall
+    labeled  1      kmin  1:2  1:2  1:1  1      wall
+    labeled  1      kmax  1:2  1:2  2:2  1      wall
+
+    # 6 outer faces: 0 connected, 6 labeled, 0 collapsed, 0 unmatched, 0 multiply-claimed
+
+    """
+  files = [
+    "wall 1 imin\nwall 1 imax\n",
+    "wall 1 imax\nwall 1 jmin\nwall 1 jmax\n",
+    "# the ends\nwall 1 kmin\nwall 1 kmax\n",
+  ]
+
+  joined = files.map(file => "\u{feff}{file}").join("")
+  with_grid([cube(0)], () => {
+    expect run_labeled(joined) == CommandResult { exit_code: 0, stdout: expected }
+  })
+}
+
+test "a name with a control character is refused" with scenarios {
+  with_grid([cube(0)], () => {
+    expect run_labeled("wall 1 imin\nwa\u{1}ll 1 imax\n")
+      == refused("labels:2: the label's name has a control character or a byte-order mark")
+  })
+}
+
 test "a comment that ends with a lone CR doesn't hide a second label" with scenarios {
   with_grid([meshes.c_grid()], () => {
     result = run_labeled(c_grid_labels + "wing 1 jmin 3:7 1:1 1:3 # the skin\rinlet 1 jmax\r")
