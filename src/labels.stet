@@ -5,8 +5,15 @@ import ./indices { Axis, Index }
 import ./input { Invalid }
 import ./surfaces { Face, Patch, Side, Surface }
 
+// A control character or a byte-order mark would make two names that look alike differ.
+fn is_hidden(char: Char) -> Bool {
+  char is '\u{0}'..='\u{1f}' | '\u{7f}'..='\u{9f}' | '\u{feff}'
+}
+
+pub type Spelling = Text where not it.char_list().any(is_hidden)
+
 // A name is shared, since one line may label millions of faces.
-pub type Name = Frozen<Text>
+pub type Name = Frozen<Spelling>
 
 // A line that ends with `thin` labels a wall with no thickness, whose two sides coincide.
 pub data Label { name: Name, is_thin: Bool }

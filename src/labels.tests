@@ -32,6 +32,38 @@ test "comments, blank lines, CR LF and a byte-order mark are ignored" {
   expect drawn(concat([byte_order_mark, "w\t1 jmin  # the wing\r\n\r\n# x 1 jmin\n"])) == "www www"
 }
 
+test "a byte-order mark at the start of any line changes no label and no message" {
+  ending = each("\n", "\r\n", "\r")
+  lines = ["w 1 jmin 1:3 1:1 1:3", "", "# x", " w 1 jmin 2:4 1:1 1:2", each("x 1 jmin", "x", "")]
+  marked = each(0..lines.size)
+  text =
+    List.filled_by(lines.size, n => "\u{feff}".repeat(Int(n == marked)) + lines[n]).join(ending)
+  plain = lines.join(ending)
+  expect refusal(text) == refusal(plain)
+  if refusal(plain) == "accepted" { expect drawn(text) == drawn(plain) }
+}
+
+const hidden_in_name = "1: the label's name has a control character or a byte-order mark"
+
+test "a name is refused just if it has a control character or a byte-order mark" {
+  (before, after) = each((" ", "w"), ("\u{feff}", "w"), ("é", "w"), ("w", ""))
+  for code in 0..0x1_0100 {
+    char = Char.of(u32(code)) else continue
+    if char is ' ' | '\t' | '\n' | '\u{c}' | '\r' | '#' { continue }  // These end a word.
+    line = "{before}{char}{after} 1 jmin"
+    is_refused = code < 32 or 127 <= code < 160 or code == 65279
+    expect (code, refusal(line)) == (code, if is_refused { hidden_in_name } else { "accepted" })
+  }
+}
+
+test "a tab or a form feed separates words, and a comment may hold anything" {
+  expect drawn("\tw\u{c}1\tjmin # \u{1}\u{feff}") == "www www"
+}
+
+test "other names that look alike are different labels" {
+  expect drawn("é 1 jmin\n{each("e\u{301}", "é\u{200b}", "é\u{a0}")} 1 jmin") == "!!! !!!"
+}
+
 test "a label may overlap itself, but not another" {
   expect drawn("w 1 jmin\nw 1 jmin 1:2 1:1 1:3") == "www www"
   expect drawn("w 1 jmin 1:3 1:1 1:3\nx 1 jmin 2:4 1:1 2:3\nw 1 jmin 2:3 1:1 1:3") == "ww. w!x"
