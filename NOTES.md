@@ -2,9 +2,7 @@
 
 ## Open questions about the spec
 
-- **Are names that look alike the same label?** No, they're compared byte for byte. A name that has
-  an invisible character, such as the byte-order mark that `cat` leaves between two files, gives "is
-  labeled both wall and wall". Such names could be refused.
+None.
 
 ## Rules that must always hold
 
@@ -31,8 +29,12 @@
 - A collapsed face stays collapsed whatever labels it has, and is nobody's neighbor.
 - Triangles with different corners doubled are different faces. Without labels they're unmatched,
   with no note, and their labels needn't be `thin`.
+- A face whose edges cross so that its diagonals are parallel has a normal of zero. It isn't
+  collapsed, and meets its neighbor "at a flat cell".
 - Lines that give a face the same label may overlap. A name with `thin` and the same name without
   it are different labels.
+- Only one byte-order mark is skipped on a line of labels. A second, or one after a space, is part
+  of a word.
 - A `thin` label on a face with no neighbor is an ordinary label.
 - A label's range may be written in either order, and has to enclose at least one face.
 - A region that's a rectangle is one patch, but one that's folded onto itself is cut into two

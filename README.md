@@ -45,6 +45,10 @@ imin, imax, jmin, jmax, kmin or kmax. The ranges are written as in the report, s
 from an unmatched row, and without them the label covers the whole side. For a wall with no
 thickness, label both of its sides, and end both lines with `thin`.
 
+A byte-order mark at the start of any line of labels is skipped, so files can be joined with `cat`.
+A name is refused if it has one elsewhere, or has a control character (U+0000 to U+001F, U+007F to
+U+009F). Other names are compared byte for byte.
+
 In both files, `#` starts a comment, and a line ends with LF, CR LF or CR.
 
 ## Output
@@ -128,6 +132,7 @@ here, and a run that failed one would panic, with exit code 101:
 
 - That a run finishes: that valid input is accepted, and that the checks above pass.
 - That the files that are read are the ones named, and that splitting them loses no line or word.
+- That byte-order marks are skipped, and which names are refused.
 - The report's text: its ranges, transforms and counts, the word for each kind of fault, the notes
   and the order of the rows.
 - That a region that's a rectangle is one patch, or two halves if it's folded onto itself.

@@ -82,9 +82,12 @@ spec fn Marking.is_after(self, before: Marking, label: Label) -> Bool {
 
 const byte_order_mark: [u8] = [0xef, 0xbb, 0xbf]
 
+// Any line may begin with a mark, since files that each have one may have been joined.
+fn without_mark(line: [u8]) -> [u8] { line.strip_prefix(byte_order_mark) else line }
+
 fn words_by_line(text: [u8]) -> List<List<[u8]>> {
-  lines = (text.strip_prefix(byte_order_mark) else text).lines().flat_map(input.split_at_breaks)
-  lines.map(line => input.without_comment(line).words().list())
+  lines = text.lines().flat_map(input.split_at_breaks)
+  lines.map(line => without_mark(input.without_comment(line)).words().list())
 }
 
 // Whether a line's words have this label's name, and say whether it's thin.
@@ -174,7 +177,9 @@ fn parse_line(line: [[u8]], mesh: Grid) -> (Label, Patch) {
     fail Mistake { message: "expected NAME BLOCK SIDE [I:I J:J K:K] [thin]" }
   }
 
-  name = words[0].utf8() else fail Mistake { message: "the label's name isn't UTF-8" }
+  text = words[0].utf8() else fail Mistake { message: "the label's name isn't UTF-8" }
+  name = Spelling.of(text)
+    else fail Mistake { message: "the label's name has a control character or a byte-order mark" }
   whole = parse_surface(words[1], words[2], mesh).whole(mesh)
   label = Label { name: Frozen.of(name), is_thin }
   (label, if words.size == 3 { whole } else { parse_part(words[3..], whole) })
