@@ -25,10 +25,11 @@ pub proof fn a_plane_decides(cell: Cell, other: Cell, origin: Point, up: ExactVe
 
   [a, b, c, d] = cell.face.corners
   (here, there) = (cell.exact_depth(), other.exact_depth())
+
+  // Each depth points to its cell's side of the plane, and the normal is parallel to `up`.
   depth_points_up(cell, origin, up)
   depth_points_up(other, origin, up)
   depth_points_up(other, origin, up.times(-1))
-  prove up.times(-1).dot(there) == -up.dot(there)
   normal_is_upright(arrow(a, c), arrow(b, d), up)
   parallels_agree(normal(cell.face), up, here, there)
 }
