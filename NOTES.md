@@ -29,8 +29,8 @@ None.
 - A collapsed face stays collapsed whatever labels it has, and is nobody's neighbor.
 - Triangles with different corners doubled are different faces. Without labels they're unmatched,
   with no note, and their labels needn't be `thin`.
-- A face whose edges cross so that its diagonals are parallel has a normal of zero. It isn't
-  collapsed, and meets its neighbor "at a flat cell".
+- A bow tie whose diagonals are parallel has a normal of zero. It isn't collapsed, and meets its
+  neighbor "at a flat cell", however deep the cells are.
 - Lines that give a face the same label may overlap. A name with `thin` and the same name without
   it are different labels.
 - Only one byte-order mark is skipped on a line of labels. A second, or one after a space, is part

@@ -64,7 +64,7 @@ may run backward. The transform says which way i, j and k run on in the donor: `
 | labeled | it has one label and no neighbor, or it's one side of a thin wall |
 | collapsed | its corners are on one line, or two opposite corners meet |
 | unmatched | it has no label and no neighbor, or its neighbor has its corners but not its edges |
-| multiply-claimed | three or more faces coincide, it has two labels, a label lies on a join, or its cell and its neighbor's overlap or one is flat |
+| multiply-claimed | three or more faces coincide, it has two labels, a label lies on a join, or the rule below finds an overlap or a flat cell |
 
 If several rows fit, a face is collapsed before anything else, and then multiply claimed. The two
 sides of a thin wall don't count as a join.
@@ -83,7 +83,7 @@ This applies to two faces whose edges agree, and that would otherwise be connect
 wall. Blocks may be right- or left-handed. **Cells that overlap without sharing an outer face aren't
 found.**
 
-A grid of 119 million points, with 17 million outer faces, took 18 s and 5.5 GB. Each line of labels
+A grid of 119 million points, with 17 million outer faces, took 23 s and 5.5 GB. Each line of labels
 takes time for each face that it names, even if an earlier line named it too.
 
 ## What's proved, checked and tested
@@ -97,8 +97,8 @@ takes time for each face that it names, even if an earlier line named it too.
 - Two faces connect only if their cells lie on opposite sides of them by the rule above, for any
   64-bit coordinates. The same goes for a thin wall whose edges agree, and the rule gives the same
   answer from either face.
-- If a face has an area and lies in a plane, the rule agrees with that plane: cells that stand on
-  the same side of it overlap, and cells that stand on either side of it are opposite.
+- If a face has an area and lies in a plane, the rule agrees with that plane, for cells that
+  neither cross it nor lie flat in it: on the same side they overlap, and if not they're opposite.
 - No true join is missed. Two faces with the same corners and edges, whose cells lie on opposite
   sides, that aren't collapsed and that no label or third face claims, are in a connection, however
   their blocks are turned or mirrored.
