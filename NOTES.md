@@ -15,6 +15,10 @@ None.
 5. A mesh with a hole, or with a face that's claimed twice, is never reported as sound.
 6. A grid with too few, too many or fractional numbers is refused, and so is a label that doesn't
    fit the grid. Nothing is rounded or guessed at.
+7. With `--gap`, no crack is missed, however its blocks are turned or mirrored, for any 64-bit
+   coordinates.
+8. `--gap` alone never adds, removes or changes a connection.
+9. A weld moves no point by more than D, closes every cracked face, and breaks no connection.
 
 ## Other rules
 
@@ -43,4 +47,12 @@ None.
   faults last, and then by block and side.
 - Periodic boundaries aren't found, since their points don't coincide. They need labels.
 - Only the first mistake in an input is reported, and then no table is printed.
-- `--labels` may be given only once.
+- Each option may be given only once.
+- A face with two labels isn't loose, and nor is one whose neighbor has its corners but not its
+  edges.
+- Blocks that reach into each other by up to D are cracked, like those that stand apart.
+- A tie refuses a weld even if both partners are on one side of one block.
+- A weld that's refused gives one reason. It looks for a tie, then for a point that would move too
+  far, then for a crack that would stay open, and then for a face that would change its kind.
+- A weld may change the kind of a face that's unmatched or multiply claimed.
+- The count of points moved comes after the grid, and is left out if the grid couldn't be written.
