@@ -180,7 +180,7 @@ pub fn corners_agree(mesh: Grid, face: Face, donor: Int, mapping: Mapping) -> Bo
 
 // The eight ways to lay one face on another: whether the first's `across` runs along the second's
 // `up`, and whether its `across` and its `up` run backward there.
-table Placement     | is_swapped: Bool | reverses_across: Bool | reverses_up: Bool {
+pub table Placement | is_swapped: Bool | reverses_across: Bool | reverses_up: Bool {
   aligned           | false            | false                 | false
   flipped_across    | false            | true                  | false
   flipped_up        | false            | false                 | true
@@ -192,7 +192,7 @@ table Placement     | is_swapped: Bool | reverses_across: Bool | reverses_up: Bo
 }
 
 // The number of the second face's corner that each of the first's is laid on.
-spec fn Placement.corners(self) -> [Int; 4] {
+pub spec fn Placement.corners(self) -> [Int; 4] {
   match self {
     :aligned => [0, 1, 2, 3]
     :flipped_across => [1, 0, 3, 2]
@@ -207,6 +207,17 @@ spec fn Placement.corners(self) -> [Int; 4] {
 
 spec fn Placement.fits(self, here: Quad, there: Quad) -> Bool {
   every n in 0..4 { here.corners[n] == there.corners[@corners()[n]] }
+}
+
+// Returns the second face's corners in the order of the first's that are laid on them.
+pub fn Placement.arrange(self, there: Quad) -> Quad {
+  claim every n in 0..4 { result.corners[n] == there.corners[@corners()[n]] }
+
+  var corners = there.corners
+  if @is_swapped { corners.swap(1, 3) }
+  if @reverses_across { corners = [corners[1], corners[0], corners[3], corners[2]] }
+  if @reverses_up { corners = [corners[3], corners[2], corners[1], corners[0]] }
+  Quad { corners }
 }
 
 fn Placement.mapping(self, face: Face, neighbor: Face) -> Mapping {
