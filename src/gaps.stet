@@ -14,7 +14,7 @@ pub fn distance(a: Point, b: Point) -> i128 {
   max(difference(a.x, b.x), max(difference(a.y, b.y), difference(a.z, b.z)))
 }
 
-fn difference(a: Int, b: Int) -> i128 { i128(max(a, b)) - min(a, b) }
+pub fn difference(a: Int, b: Int) -> i128 { i128(max(a, b)) - min(a, b) }
 
 pub spec fn exact_gap(here: Quad, there: Quad, placement: Placement) -> Int {
   opaque
@@ -37,6 +37,10 @@ pub fn between(here: Quad, there: Quad, placement: Placement) -> i128 {
   max(max(distance(a, e), distance(b, f)), max(distance(c, g), distance(d, h)))
 }
 
+pub spec fn are_within(here: Quad, there: Quad, limit: Int) -> Bool {
+  any placement: Placement { exact_gap(here, there, placement) <= limit }
+}
+
 // Whether the corners are close in turn, starting anywhere and going either way around.
 spec fn follows_closely(here: Quad, there: Quad, limit: Int) -> Bool {
   any start in 0..4 {
@@ -50,6 +54,5 @@ spec fn follows_closely(here: Quad, there: Quad, limit: Int) -> Bool {
 
 // The placements cover every way that a face can be turned or mirrored, and no other pairing.
 pub proof fn no_turn_is_missed(here: Quad, there: Quad, limit: Int) {
-  claim follows_closely(here, there, limit)
-    == any placement in Placement.all { exact_gap(here, there, placement) <= limit }
+  claim follows_closely(here, there, limit) == are_within(here, there, limit)
 }
