@@ -6,7 +6,7 @@ import ./indices { Direction, Index, Mapping, Transform }
 import ./quads { Quad }
 import ./surfaces { Face }
 
-spec fn is_real(mesh: Grid, face: Face) -> Bool {
+pub spec fn is_real(mesh: Grid, face: Face) -> Bool {
   face.is_outer(mesh) and not face.shape(mesh).is_degenerate()
 }
 
@@ -116,6 +116,21 @@ pub fn Census.neighbors(self, mesh: Grid, face: Face) -> Neighbors {
   }
 
   if group.size == 2 { :one(first) } else { :several(first, group.size - 1) }
+}
+
+// The faces that aren't collapsed, and have no neighbor.
+pub fn Census.loners(self, _mesh: Grid) -> List<Face> {
+  proved require @is_complete(_mesh)
+  claim every face: Face {
+    result.has(face) == (is_real(_mesh, face) and is_alone(_mesh, face))
+  }
+
+  var faces = List<Face>()
+  for _, group in @by_corners {
+    if group.size == 1 { faces.push(group[0]) }
+  }
+
+  faces
 }
 
 // Whether the mapping takes the face's corners to the neighbor's, and a step out of the face's

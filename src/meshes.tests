@@ -25,6 +25,15 @@ pub fn box(low: Point, high: Point) -> Block {
   block(last, (i, j, k) => point(low.x + i - 1, low.y + j - 1, low.z + k - 1))
 }
 
+// One cell that lies between two corners.
+pub fn brick(low: Point, high: Point) -> Block {
+  ends = [low, high]
+  block(at(2, 2, 2), (i, j, k) => point(ends[i - 1].x, ends[j - 1].y, ends[k - 1].z))
+}
+
+// One cell that runs between two values of x, and from 0 to 10 in y and z.
+pub fn bar(from: Int, to: Int) -> Block { brick(point(from, 0, 0), point(to, 10, 10)) }
+
 // All 48 ways to swap and reverse a block's axes.
 pub fn all_transforms() -> List<Transform> {
   directions =
