@@ -6,7 +6,7 @@ import ./matching { Census, Placement }
 import ./nearby { Finder }
 import ./surfaces { Face }
 
-// The widest gap that counts as a crack.
+// The widest gap that counts as a crack. Without one, nothing does.
 pub type Limit = Int where it >= 1
 
 // One way to lay a face on another.
@@ -42,15 +42,22 @@ spec fn Pairing.measures(self, mesh: Grid, face: Face) -> Bool {
   @gap == gaps.exact_gap(face.shape(mesh), @partner.shape(mesh), @placement)
 }
 
-pub spec fn Pairing.is_crack(self, mesh: Grid, labeling: Labels, limit: Int, face: Face) -> Bool {
+pub spec fn Pairing.is_crack(
+  self,
+  mesh: Grid,
+  labeling: Labels,
+  limit: Limit?,
+  face: Face,
+) -> Bool {
   is_loose(mesh, labeling, face)
     and is_loose(mesh, labeling, @partner)
     and face_each_other(mesh, labeling, face, @partner)
     and @measures(mesh, face)
-    and @gap <= limit
+    and limit is some(widest)
+    and @gap <= widest
 }
 
-pub spec fn is_cracked(mesh: Grid, labeling: Labels, limit: Int, face: Face) -> Bool {
+pub spec fn is_cracked(mesh: Grid, labeling: Labels, limit: Limit?, face: Face) -> Bool {
   any pairing: Pairing { pairing.is_crack(mesh, labeling, limit, face) }
 }
 
@@ -62,7 +69,7 @@ spec fn Pairing.beats(self, other: Pairing) -> Bool {
   Int(mine.side) < Int(theirs.side)
 }
 
-pub spec fn Pairing.is_best(self, mesh: Grid, labeling: Labels, limit: Int, face: Face) -> Bool {
+pub spec fn Pairing.is_best(self, mesh: Grid, labeling: Labels, limit: Limit?, face: Face) -> Bool {
   @is_crack(mesh, labeling, limit, face) and every other: Pairing {
     not (other.is_crack(mesh, labeling, limit, face) and other.beats(self))
   }
@@ -70,7 +77,7 @@ pub spec fn Pairing.is_best(self, mesh: Grid, labeling: Labels, limit: Int, face
 
 pub spec fn Pairing.ties(self, other: Pairing) -> Bool { self != other and @gap == other.gap }
 
-pub spec fn Crack.fits(self, mesh: Grid, labeling: Labels, limit: Int, face: Face) -> Bool {
+pub spec fn Crack.fits(self, mesh: Grid, labeling: Labels, limit: Limit?, face: Face) -> Bool {
   @best.is_best(mesh, labeling, limit, face)
     and if @rival is some(rival) {
       rival.is_crack(mesh, labeling, limit, face) and rival.ties(@best)
@@ -82,7 +89,7 @@ pub spec fn Crack.fits(self, mesh: Grid, labeling: Labels, limit: Int, face: Fac
 }
 
 // Whether no crack is missed, and none is made up.
-pub spec fn are_all(found: Cracks, mesh: Grid, labeling: Labels, limit: Int) -> Bool {
+pub spec fn are_all(found: Cracks, mesh: Grid, labeling: Labels, limit: Limit?) -> Bool {
   every face: Face {
     if found.get(face) is some(crack) {
       crack.fits(mesh, labeling, limit, face)
@@ -92,10 +99,11 @@ pub spec fn are_all(found: Cracks, mesh: Grid, labeling: Labels, limit: Int) -> 
   }
 }
 
-pub fn find(mesh: Grid, census: Census, labeling: Labels, limit: Limit) -> Cracks {
+pub fn find(mesh: Grid, census: Census, labeling: Labels, limit: Limit?) -> Cracks {
   proved require census.is_complete(mesh)
   claim are_all(result, mesh, labeling, limit)
 
+  widest = limit else return Map()
   loose = loose_faces(mesh, census, labeling)
   quads = loose.map(face => face.quad(mesh))
   finder = Finder(quads)
@@ -106,8 +114,8 @@ pub fn find(mesh: Grid, census: Census, labeling: Labels, limit: Limit) -> Crack
       found.has(face) or not is_cracked(mesh, labeling, limit, face)
     }
 
-    others = finder.near(quads[done], limit).map(number => loose[number])
-    if crack_of(mesh, labeling, limit, next, others) is some(crack) { found[next] = crack }
+    others = finder.near(quads[done], widest).map(number => loose[number])
+    if crack_of(mesh, labeling, widest, next, others) is some(crack) { found[next] = crack }
   }
 
   found

@@ -2,6 +2,7 @@
 import cli
 import io
 import system
+import ./cracks { Limit }
 import ./grid { Grid }
 import ./input
 import ./labels { Labels }
@@ -16,9 +17,12 @@ import ./survey { Survey }
 data Options {
   grid: cli.FileOrDash,
   labels: cli.File?,  // boundary labels, in lines of NAME BLOCK SIDE [I:I J:J K:K] [thin]
+  gap: Limit?,        // list the faces that miss each other by at most D as cracked
 }
 
-Options is cli.Cli { grid as "GRID", labels as "-l --labels FILE" }
+Options is cli.Cli {
+  grid as "GRID", labels as "-l --labels FILE", gap as "--gap D"
+}
 
 const sound: u8 = 0
 const has_faults: u8 = 1
@@ -80,7 +84,7 @@ fn read_labels(file: cli.File?, mesh: Grid) -> Labels {
 
 fn survey_inputs(options: Options) -> Survey {
   mesh = read_grid(options.grid)
-  Survey(mesh, read_labels(options.labels, mesh))
+  Survey(mesh, read_labels(options.labels, mesh), options.gap)
 }
 
 fn main() -> u8 {
@@ -94,16 +98,18 @@ fn main() -> u8 {
   claim if read_grid failed _ or read_labels failed _ { result == 2 and report.text never called }
 
   // Otherwise the exit code says whether every outer face is sound, unless the output was lost.
-  claim every read_grid returned mesh {
-    every read_labels returned labeling {
-      result
-        == if io.with_stdout failed _ {
-          3
-        } else if survey.is_all_sound(mesh, labeling) {
-          0
-        } else {
-          1
-        }
+  claim every cli.read<Options> returned given {
+    every read_grid returned mesh {
+      every read_labels returned labeling {
+        result
+          == if io.with_stdout failed _ {
+            3
+          } else if survey.is_all_sound(mesh, labeling, given.gap) {
+            0
+          } else {
+            1
+          }
+      }
     }
   }
 

@@ -2,7 +2,7 @@
 import random
 import server/scenarios { CommandResult, read_file, run_command, start_command, write_file }
 import ./grid { Block, Point }
-import ./meshes { as_plot3d, box, point }
+import ./meshes { as_plot3d, bar, box, point }
 import ./surfaces { Side }
 
 // Runs a test's commands on a machine where these blocks are in the file "grid".
@@ -436,5 +436,166 @@ test "a reader that goes away ends the tool with 141" with scenarios {
     process = start_command("grid")
     process.close_output()
     expect process.wait_for_exit(1m) == 141
+  })
+}
+
+// Two blocks, the second turned, with two of its points rounded off their join by 1 and by 3.
+fn rounded_apart() -> List<Block> {
+  first =
+    meshes.block(meshes.at(2, 5, 2), (i, j, k) => point(10 * i - 10, 10 * j - 10, 10 * k - 10))
+  second = meshes.block(meshes.at(5, 2, 2), (i, j, k) => match (i, j, k) {
+    (2, 1, 1) => point(11, 30, 0)
+    (1, 1, 2) => point(10, 38, 13)
+    else => point(10 * j, 50 - 10 * i, 10 * k - 10)
+  })
+
+  [first, second]
+}
+
+fn run_with(options: Str, label_text: Str) -> CommandResult {
+  write_file("labels", label_text)
+  run_command("grid --labels labels {options}")
+}
+
+test "cracked faces share a row, which gives their widest gap" with scenarios {
+  expected = """
+    #          block  side  i    j    k    faces  donor  side  i    j    k    transform
+    connected  1      imax  2:2  1:3  1:2  2      2      jmin  5:3  1:1  1:2  +j -i +k
+    connected  2      jmin  3:5  1:1  1:2  2      1      imax  2:2  3:1  1:2  -j +i +k
+
+    #        block  side  i    j    k    faces  note
+    labeled  1      imin  1:1  1:5  1:2  4      far
+    labeled  1      jmin  1:2  1:1  1:2  1      far
+    labeled  1      jmax  1:2  5:5  1:2  1      far
+    labeled  1      kmin  1:2  1:5  1:1  4      far
+    labeled  1      kmax  1:2  1:5  2:2  4      far
+    labeled  2      imin  1:1  1:2  1:2  1      far
+    labeled  2      imax  5:5  1:2  1:2  1      far
+    labeled  2      jmax  1:5  2:2  1:2  4      far
+    labeled  2      kmin  1:5  1:2  1:1  4      far
+    labeled  2      kmax  1:5  1:2  2:2  4      far
+    cracked  1      imax  2:2  3:5  1:2  2      misses block 2 jmin by 3
+    cracked  2      jmin  1:3  1:1  1:2  2      misses block 1 imax by 3
+
+    # 36 outer faces: 4 connected, 28 labeled, 0 collapsed, 0 unmatched, 0 multiply-claimed, 4 cracked
+
+    """
+  with_grid(rounded_apart(), () => {
+    expect run_with("--gap 3", far_but(1, :imax) + far_but(2, :jmin))
+      == CommandResult { exit_code: 1, stdout: expected }
+  })
+}
+
+test "a crack that's wider than the gap stays unmatched" with scenarios {
+  expected = """
+    #          block  side  i    j    k    faces  donor  side  i    j    k    transform
+    connected  1      imax  2:2  1:3  1:2  2      2      jmin  5:3  1:1  1:2  +j -i +k
+    connected  2      jmin  3:5  1:1  1:2  2      1      imax  2:2  3:1  1:2  -j +i +k
+
+    #          block  side  i    j    k    faces  note
+    labeled    1      imin  1:1  1:5  1:2  4      far
+    labeled    1      jmin  1:2  1:1  1:2  1      far
+    labeled    1      jmax  1:2  5:5  1:2  1      far
+    labeled    1      kmin  1:2  1:5  1:1  4      far
+    labeled    1      kmax  1:2  1:5  2:2  4      far
+    labeled    2      imin  1:1  1:2  1:2  1      far
+    labeled    2      imax  5:5  1:2  1:2  1      far
+    labeled    2      jmax  1:5  2:2  1:2  4      far
+    labeled    2      kmin  1:5  1:2  1:1  4      far
+    labeled    2      kmax  1:5  1:2  2:2  4      far
+    unmatched  1      imax  2:2  4:5  1:2  1
+    unmatched  2      jmin  1:2  1:1  1:2  1
+    cracked    1      imax  2:2  3:4  1:2  1      misses block 2 jmin by 1
+    cracked    2      jmin  2:3  1:1  1:2  1      misses block 1 imax by 1
+
+    # 36 outer faces: 4 connected, 28 labeled, 0 collapsed, 2 unmatched, 0 multiply-claimed, 2 cracked
+
+    """
+  with_grid(rounded_apart(), () => {
+    expect run_with("--gap 2", far_but(1, :imax) + far_but(2, :jmin))
+      == CommandResult { exit_code: 1, stdout: expected }
+  })
+}
+
+test "labels don't hide a crack, unless both are thin" with scenarios {
+  expected = """
+    #        block  side  i    j    k    faces  note
+    labeled  1      imin  1:1  1:4  1:2  3      far
+    labeled  1      imax  2:2  3:4  1:2  1      plate
+    labeled  1      jmin  1:2  1:1  1:2  1      far
+    labeled  1      jmax  1:2  4:4  1:2  1      far
+    labeled  1      kmin  1:2  1:4  1:1  3      far
+    labeled  1      kmax  1:2  1:4  2:2  3      far
+    labeled  2      imin  1:1  3:4  1:2  1      plate
+    labeled  2      imax  2:2  1:4  1:2  3      far
+    labeled  2      jmin  1:2  1:1  1:2  1      far
+    labeled  2      jmax  1:2  4:4  1:2  1      far
+    labeled  2      kmin  1:2  1:4  1:1  3      far
+    labeled  2      kmax  1:2  1:4  2:2  3      far
+    cracked  1      imax  2:2  1:3  1:2  2      misses block 2 imin by 1
+    cracked  2      imin  1:1  1:3  1:2  2      misses block 1 imax by 1
+
+    # 28 outer faces: 0 connected, 24 labeled, 0 collapsed, 0 unmatched, 0 multiply-claimed, 4 cracked
+
+    """
+  blocks = [[0, 10], [11, 20]].map(x => {
+    meshes.block(meshes.at(2, 4, 2), (i, j, k) => point(x[i - 1], 10 * j - 10, 10 * k - 10))
+  })
+
+  walls = """
+    wall 1 imax 2:2 1:2 1:2
+    plate 1 imax 2:2 2:4 1:2 thin
+    wall 2 imin 1:1 1:3 1:2
+    plate 2 imin 1:1 3:4 1:2 thin
+    """
+  with_grid(blocks, () => {
+    expect run_with("--gap 1", far_but(1, :imax) + far_but(2, :imin) + walls)
+      == CommandResult { exit_code: 1, stdout: expected }
+  })
+}
+
+test "a face in two cracks misses the closer partner" with scenarios {
+  expected = """
+    #          block  side  i    j    k    faces  note
+    unmatched  1      imin  1:1  1:2  1:2  1
+    unmatched  1      jmin  1:2  1:1  1:2  1
+    unmatched  1      jmax  1:2  2:2  1:2  1
+    unmatched  1      kmin  1:2  1:2  1:1  1
+    unmatched  1      kmax  1:2  1:2  2:2  1
+    unmatched  2      imax  2:2  1:2  1:2  1
+    unmatched  2      jmin  1:2  1:1  1:2  1
+    unmatched  2      jmax  1:2  2:2  1:2  1
+    unmatched  2      kmin  1:2  1:2  1:1  1
+    unmatched  2      kmax  1:2  1:2  2:2  1
+    unmatched  3      imax  2:2  1:2  1:2  1
+    unmatched  3      jmin  1:2  1:1  1:2  1
+    unmatched  3      jmax  1:2  2:2  1:2  1
+    unmatched  3      kmin  1:2  1:2  1:1  1
+    unmatched  3      kmax  1:2  1:2  2:2  1
+    cracked    1      imax  2:2  1:2  1:2  1      misses block 3 imin by 1
+    cracked    2      imin  1:1  1:2  1:2  1      misses block 1 imax by 2
+    cracked    3      imin  1:1  1:2  1:2  1      misses block 1 imax by 1
+
+    # 18 outer faces: 0 connected, 0 labeled, 0 collapsed, 15 unmatched, 0 multiply-claimed, 3 cracked
+
+    """
+  with_grid([bar(0, 10), bar(12, 22), bar(11, 21)], () => {
+    expect run_command("grid --gap 2") == CommandResult { exit_code: 1, stdout: expected }
+  })
+}
+
+test "with a gap, a sound mesh's summary counts no cracked faces" with scenarios {
+  with_grid([bar(0, 10), bar(10, 20)], () => {
+    result = run_with("--gap 9", far_but(1, :imax) + far_but(2, :imin))
+    expect result.exit_code == 0
+    expect result.stdout.ends_with(" 0 multiply-claimed, 0 cracked\n")
+  })
+}
+
+test "a gap is one whole number from 1 to 2^63 - 1" with scenarios {
+  wrong = each("", "0", "-1", "1.0", "1e3", "0x10", "1_0", "x", "9223372036854775808", "1 --gap 1")
+  with_grid([cube(0)], () => {
+    expect run_command("grid --gap {wrong}") is CommandResult { exit_code: 2, stdout: "", .. }
+    expect run_command("grid --gap 9223372036854775807").stdout.ends_with(", 6 cracked\n")
   })
 }

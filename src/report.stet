@@ -3,13 +3,16 @@ import unicode
 import ./connections { Connection }
 import ./indices { Axis, Index }
 import ./surfaces { Patch, Surface }
-import ./survey { Finding, Survey }
+import ./survey { Finding, Miss, Survey }
 import ./verdicts { Status }
 
 pub fn text(found: Survey) -> Text {
   var sections = List<Text>()
   if not found.connections.is_empty() { sections.push(connection_table(found.connections)) }
-  if not found.findings.is_empty() { sections.push(finding_table(found.findings)) }
+  if not (found.findings.is_empty() and found.misses.is_empty()) {
+    sections.push(finding_table(found.findings, found.misses))
+  }
+
   sections.push(summary(found))
   sections.join("\n")
 }
@@ -36,11 +39,17 @@ fn connection_row(connection: Connection) -> List<Text> {
 }
 
 // The faults come last, where a terminal leaves them in sight.
-fn finding_table(findings: [Finding]) -> Text {
+fn finding_table(findings: [Finding], misses: [Miss]) -> Text {
   var rows: List<List<Text>> = [headings("block side i j k faces note")]
   for finding in findings.sorted_by(finding => Int(kind_of(finding.status))) {
     var row = patch_cells(kind_of(finding.status).word, finding.patch)
     if note(finding.status) is some(words) { row.push(words) }
+    rows.push(row)
+  }
+
+  for miss in misses {
+    var row = patch_cells("cracked", miss.patch)
+    row.push("misses {named(miss.partner)} by {miss.widest_gap}")
     rows.push(row)
   }
 
@@ -89,12 +98,15 @@ fn named(surface: Surface) -> Text { "block {surface.block} {surface.side.name}"
 
 fn summary(found: Survey) -> Text {
   connected = 2 * found.connections.sum(connection => connection.patch.face_count())
-  total = connected + found.findings.sum(finding => finding.patch.face_count())
+  cracked = found.misses.sum(miss => miss.patch.face_count())
+  total = connected + cracked + found.findings.sum(finding => finding.patch.face_count())
   var line = "# {total} outer faces: {connected} connected"
   for kind in Kind.all {
     of_kind = found.findings.filter(finding => kind_of(finding.status) == kind)
     line.add(", {of_kind.sum(finding => finding.patch.face_count())} {kind.word}")
   }
+
+  if found.limit is not none { line.add(", {cracked} cracked") }
 
   line + "\n"
 }

@@ -3,6 +3,7 @@ part proofs/survey
 
 import ./audit
 import ./connections { Connection }
+import ./cracks { Cracks, Limit, Pairing }
 import ./grid { Grid }
 import ./indices { Axis, Index, Mapping }
 import ./labels { Labels }
@@ -11,38 +12,82 @@ import ./surfaces { Face, Patch, Side, Surface }
 import ./tiling
 import ./verdicts { Status }
 
-// A patch that isn't connected.
+// A patch that's neither connected nor cracked.
 pub data Finding { patch: Patch, status: Status }
 
-spec fn Finding.fits(self, mesh: Grid, labeling: Labels) -> Bool {
+spec fn Finding.fits(self, mesh: Grid, labeling: Labels, limit: Limit?) -> Bool {
   @patch.is_outer(mesh) and @patch.has_faces() and every face: Face {
-    if @patch.has_face(face) { @status.fits(mesh, labeling, face) }
+    if @patch.has_face(face) {
+      @status.fits(mesh, labeling, face) and not cracks.is_cracked(mesh, labeling, limit, face)
+    }
+  }
+}
+
+// A patch of cracked faces whose partners are all on one side of one block.
+pub data Miss { patch: Patch, partner: Surface, widest_gap: Int }
+
+spec fn Miss.fits(self, mesh: Grid, labeling: Labels, limit: Limit?) -> Bool {
+  @patch.is_outer(mesh)
+    and (every face: Face {
+      if @patch.has_face(face) {
+        any gap: Int {
+          misses_by(mesh, labeling, limit, face, @partner, gap) and gap <= @widest_gap
+        }
+      }
+    })
+    and any face: Face {
+      @patch.has_face(face) and misses_by(mesh, labeling, limit, face, @partner, @widest_gap)
+    }
+}
+
+spec fn misses_by(
+  mesh: Grid,
+  labeling: Labels,
+  limit: Limit?,
+  face: Face,
+  partner: Surface,
+  gap: Int,
+) -> Bool {
+  any best: Pairing {
+    best.is_best(mesh, labeling, limit, face)
+      and best.partner.surface == partner
+      and best.gap == gap
   }
 }
 
 // Each connection is listed once, and accounts for the faces at both of its ends.
-pub data Survey { connections: List<Connection>, findings: List<Finding> }
+pub data Survey {
+  connections: List<Connection>,
+  findings: List<Finding>,
+  misses: List<Miss>,
+  limit: Limit?,
+}
 
 // Whether every patch lies on its side, and has its faces' verdict.
 spec fn Survey.fits(self, mesh: Grid, labeling: Labels) -> Bool {
   (every connection in @connections { connection.fits(mesh, labeling) })
-    and every finding in @findings { finding.fits(mesh, labeling) }
+    and (every finding in @findings { finding.fits(mesh, labeling, @limit) })
+    and every miss in @misses { miss.fits(mesh, labeling, @limit) }
 }
 
-pub fn Survey.new(mesh: Grid, labeling: Labels) -> Survey {
+pub fn Survey.new(mesh: Grid, labeling: Labels, limit: Limit? = none) -> Survey {
+  claim result.limit == limit
   claim result.passes_audit(mesh)
   claim result.fits(mesh, labeling) and every end in result.ends() { end.fits(mesh, labeling) }
 
   // Every outer face is accounted for once, and nothing else is.
-  claim covers_once(mesh, result.ends(), result.findings)
+  claim covers_once(mesh, result.ends(), result.findings, result.misses)
 
   // No join is missed.
   claim has_every_join(mesh, labeling, result.ends())
 
-  // No fault is hidden, and none is made up.
-  claim result.has_faults() == not is_all_sound(mesh, labeling)
+  // No crack is missed.
+  claim has_every_crack(mesh, labeling, limit, result.misses)
 
-  survey = gather(mesh, labeling)
+  // No fault is hidden, and none is made up.
+  claim result.has_faults() == not is_all_sound(mesh, labeling, limit)
+
+  survey = gather(mesh, labeling, limit)
   if not survey.passes_audit(mesh) { panic("the patches that were found don't fit the grid") }
   spec ends = survey.ends()
   prove every end in ends { end.fits(mesh, labeling) } by {
@@ -53,14 +98,15 @@ pub fn Survey.new(mesh: Grid, labeling: Labels) -> Survey {
     }
   }
 
-  proof nothing_is_missed(mesh, labeling, ends, survey.findings)
+  proof nothing_is_missed(mesh, labeling, limit, ends, survey.findings, survey.misses)
   survey
 }
 
-spec fn covers_once(mesh: Grid, ends: [Connection], findings: [Finding]) -> Bool {
+spec fn covers_once(mesh: Grid, ends: [Connection], findings: [Finding], misses: [Miss]) -> Bool {
   every face: Face {
     ends.count(end => end.patch.has_face(face))
         + findings.count(finding => finding.patch.has_face(face))
+        + misses.count(miss => miss.patch.has_face(face))
       == Int(face.is_outer(mesh))
   }
 }
@@ -79,9 +125,19 @@ spec fn has_every_join(mesh: Grid, labeling: Labels, ends: [Connection]) -> Bool
   }
 }
 
-pub spec fn is_all_sound(mesh: Grid, labeling: Labels) -> Bool {
+spec fn has_every_crack(mesh: Grid, labeling: Labels, limit: Limit?, misses: [Miss]) -> Bool {
   every face: Face {
-    not face.is_outer(mesh) or verdicts.is_sound(mesh, labeling, face)
+    if cracks.is_cracked(mesh, labeling, limit, face) {
+      any miss in misses { miss.patch.has_face(face) }
+    }
+  }
+}
+
+pub spec fn is_all_sound(mesh: Grid, labeling: Labels, limit: Limit?) -> Bool {
+  every face: Face {
+    not face.is_outer(mesh)
+      or (verdicts.is_sound(mesh, labeling, face)
+        and not cracks.is_cracked(mesh, labeling, limit, face))
   }
 }
 
@@ -95,31 +151,45 @@ fn Survey.ends(self) -> List<Connection> {
 }
 
 fn Survey.passes_audit(self, mesh: Grid) -> Bool {
-  claim if result { covers_once(mesh, @ends(), @findings) }
+  claim if result { covers_once(mesh, @ends(), @findings, @misses) }
   claim if result {
     every end in @ends() { audit.points_agree(mesh, end) }
   }
 
   ends = @ends()
-  patches = ends.map(end => end.patch) + @findings.map(finding => finding.patch)
+  patches = ends.map(end => end.patch)
+    + @findings.map(finding => finding.patch)
+    + @misses.map(miss => miss.patch)
   audit.covers_each_face_once(mesh, patches) and ends.all(end => audit.points_agree(mesh, end))
 }
 
-fn gather(mesh: Grid, labeling: Labels) -> Survey {
-  claim result.fits(mesh, labeling)
+fn gather(mesh: Grid, labeling: Labels, limit: Limit?) -> Survey {
+  claim result.fits(mesh, labeling) and result.limit == limit
 
   census = Census(mesh)
-  var survey = Survey { connections: [], findings: [] }
-  for surface in surfaces.all(mesh) { survey.add_side(mesh, census, labeling, surface.whole(mesh)) }
+  cracked = cracks.find(mesh, census, labeling, limit)
+  var survey = Survey { connections: [], findings: [], misses: [], limit }
+  for surface in surfaces.all(mesh) {
+    survey.add_side(mesh, census, labeling, cracked, surface.whole(mesh))
+  }
 
-  Survey { connections: rejoined(survey.connections, mesh, labeling), findings: survey.findings }
+  survey.connections = rejoined(survey.connections, mesh, labeling)
+  survey
 }
 
-fn Survey.add_side(edit self, mesh: Grid, census: Census, labeling: Labels, whole: Patch) {
+fn Survey.add_side(
+  edit self,
+  mesh: Grid,
+  census: Census,
+  labeling: Labels,
+  cracked: Cracks,
+  whole: Patch,
+) {
   proved require census.is_complete(mesh) and whole.is_outer(mesh) and @fits(mesh, labeling)
+  proved require cracks.are_all(cracked, mesh, labeling, @limit)
   claim @fits(mesh, labeling)
 
-  rows = entries(mesh, census, labeling, whole)
+  rows = entries(mesh, census, labeling, cracked, whole)
   for tile in tiling.gather(rows, whole.width()) {
     invariant @fits(mesh, labeling)
 
@@ -128,24 +198,43 @@ fn Survey.add_side(edit self, mesh: Grid, census: Census, labeling: Labels, whol
     entry = rows[tile.top][tile.left]
     prove patch.is_outer(mesh) and patch.has_faces()
     prove every face: Face {
-      if patch.has_face(face) { entry.fits(mesh, labeling, face) }
+      if patch.has_face(face) { entry.fits(mesh, labeling, cracked, face) }
     }
 
     match entry {
       :near_end(donor, mapping) => @connections.push(Connection { patch, donor, mapping })
       :far_end => {}
       :unconnected(status) => @findings.push(Finding { patch, status })
+      :cracked(partner) =>
+        @misses.push(Miss { patch, partner, widest_gap: widest_gap(cracked, patch) })
     }
   }
 }
 
+fn widest_gap(cracked: Cracks, patch: Patch) -> Int {
+  proved require every face: Face { cracked.has(face) or not patch.has_face(face) }
+  claim every face: Face {
+    if patch.has_face(face) { cracked[face].best.gap <= result }
+  }
+
+  claim any face: Face { patch.has_face(face) and cracked[face].best.gap == result }
+
+  patch.faces().map(face => cracked[face].best.gap).max() else panic("a patch has a face")
+}
+
 // Judges each face of a side, a row at a time.
-fn entries(mesh: Grid, census: Census, labeling: Labels, whole: Patch) -> List<List<Entry>> {
+fn entries(
+  mesh: Grid,
+  census: Census,
+  labeling: Labels,
+  cracked: Cracks,
+  whole: Patch,
+) -> List<List<Entry>> {
   proved require census.is_complete(mesh) and whole.is_outer(mesh)
   claim result.size == whole.height() and every cells in result { cells.size == whole.width() }
   claim every face: Face {
     if whole.has_face(face) {
-      result[whole.row_of(face)][whole.column_of(face)].fits(mesh, labeling, face)
+      result[whole.row_of(face)][whole.column_of(face)].fits(mesh, labeling, cracked, face)
     }
   }
 
@@ -158,11 +247,11 @@ fn entries(mesh: Grid, census: Census, labeling: Labels, whole: Patch) -> List<L
       invariant cells.size == column
       invariant every face: Face {
         if whole.has_face(face) and whole.row_of(face) == row and whole.column_of(face) < column {
-          cells[whole.column_of(face)].fits(mesh, labeling, face)
+          cells[whole.column_of(face)].fits(mesh, labeling, cracked, face)
         }
       }
 
-      cells.push(entry_for(mesh, census, labeling, whole.face_at(column, row)))
+      cells.push(entry_for(mesh, census, labeling, cracked, whole.face_at(column, row)))
     }
 
     rows.push(cells)
@@ -214,26 +303,34 @@ spec fn is_last_edge(edge: Connection, whole: Connection) -> Bool {
     and edge.patch.low.exact() == low.exact().moved(axis, high.along(axis) - low.along(axis))
 }
 
-pub fn Survey.has_faults(self) -> Bool { @findings.any(finding => finding.status is :faulty(_)) }
+pub fn Survey.has_faults(self) -> Bool {
+  @findings.any(finding => finding.status is :faulty(_)) or not @misses.is_empty()
+}
 
 // Faces with equal entries are gathered together. Only a connection's near end is gathered, and its
 // far end is the image of that, because two ends gathered apart could be cut up differently.
-type Entry = near_end(donor: Surface, mapping: Mapping) | far_end | unconnected(Status)
+type Entry =
+  | near_end(donor: Surface, mapping: Mapping)
+  | far_end
+  | unconnected(Status)
+  | cracked(partner: Surface)
 
-spec fn Entry.fits(self, mesh: Grid, labeling: Labels, face: Face) -> Bool {
+spec fn Entry.fits(self, mesh: Grid, labeling: Labels, cracked: Cracks, face: Face) -> Bool {
   opaque
 
   match self {
     :near_end(donor, mapping) => verdicts.connects_to(mesh, labeling, face, donor, mapping)
     :far_end => true
-    :unconnected(status) => status.fits(mesh, labeling, face)
+    :unconnected(status) => status.fits(mesh, labeling, face) and not cracked.has(face)
+    :cracked(partner) => cracked.get(face) is some(crack) and crack.best.partner.surface == partner
   }
 }
 
-fn entry_for(mesh: Grid, census: Census, labeling: Labels, face: Face) -> Entry {
+fn entry_for(mesh: Grid, census: Census, labeling: Labels, cracked: Cracks, face: Face) -> Entry {
   proved require census.is_complete(mesh) and face.is_outer(mesh)
-  claim result.fits(mesh, labeling, face)
+  claim result.fits(mesh, labeling, cracked, face)
 
+  if cracked.get(face) is some(crack) { return :cracked(crack.best.partner.surface) }
   verdict = verdicts.judge(mesh, census, labeling, face)
   match take verdict {
     :unconnected(status) => :unconnected(status)
