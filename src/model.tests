@@ -110,16 +110,19 @@ fn clash(own: Known, other: Known) -> Text? {
   }
 }
 
-// Returns each face's kind, followed by its note, or by its donor if it's connected.
-pub fn describe_all(mesh: Grid, tags: [Tag]) -> Map<Outer, Text> {
+fn know_all(mesh: Grid, tags: [Tag]) -> List<Known> {
   covered = tags.map(tag => (tag.range.faces(), (tag.name, tag.is_thin)))
-  known = sides(mesh).flat_map(side => side.faces()).map(face => Known {
+  sides(mesh).flat_map(side => side.faces()).map(face => Known {
     face,
     ring: corner_indices(face).map(index => position(mesh, face.block, index)),
     behind: corner_indices(face).map(index => position(mesh, face.block, step_inward(face, index))),
     marks: Set.of(covered.filter(each => each.0.has(face)).map(each => each.1)).keys(),
   })
+}
 
+// Returns each face's kind, followed by its note, or by its donor if it's connected.
+pub fn describe_all(mesh: Grid, tags: [Tag]) -> Map<Outer, Text> {
+  known = know_all(mesh, tags)
   sorted = known.map(each => each.ring.sorted())
   var descriptions = Map<Outer, Text>()
   for n, own in known {
@@ -162,4 +165,46 @@ fn describe(own: Known, others: [Known]) -> Text {
   } else {
     "unmatched has the corners of {other.surface()}, but not its edges"
   }
+}
+
+fn distance(a: Point, b: Point) -> i128 {
+  max((i128(a.x) - b.x).abs(), max((i128(a.y) - b.y).abs(), (i128(a.z) - b.z).abs()))
+}
+
+// One way to pair a face's corners with a partner's.
+pub data Fit { partner: Outer, pairs: List<(Point, Point)>, gap: i128 }
+
+fn fits(own: Known, other: Known, limit: Int) -> List<Fit> {
+  var found = List<Fit>()
+  if own.face == other.face or (own.is_thin() and other.is_thin()) { return found }
+  for start in 0..4 {
+    if distance(own.ring[0], other.ring[start]) > limit { continue }
+    for step in [1, 3] {
+      pairs = [0, 1, 2, 3].map(n => (own.ring[n], other.ring[(start + step * n) % 4]))
+      gap = pairs.map(((a, b)) => distance(a, b)).max() else panic("no corners")
+      if gap <= limit { found.push(Fit { partner: other.face, pairs, gap }) }
+    }
+  }
+
+  if found.is_empty() or (clash(own, other) else clash(other, own)) is none { found } else { [] }
+}
+
+// Returns each cracked face's fits that have its least gap, in order of block and side.
+pub fn cracks_in(mesh: Grid, tags: [Tag], limit: Int) -> Map<Outer, List<Fit>> {
+  known = know_all(mesh, tags).filter(each => not is_flat(each.ring))
+  sorted = known.map(each => each.ring.sorted())
+  loose = known.filter(each => {
+    corners = each.ring.sorted()
+    each.marks.size <= 1 and sorted.count(other => other == corners) == 1
+  })
+
+  var closest = Map<Outer, List<Fit>>()
+  for own in loose {
+    all = loose.flat_map(other => fits(own, other, limit))
+    if all.map(fit => fit.gap).min() is some(least) {
+      closest[own.face] = all.filter(fit => fit.gap == least)
+    }
+  }
+
+  closest
 }

@@ -1,6 +1,7 @@
 // Reads the printed report back as a user would, and compares it face by face with a slow model.
 // The model and the reading use none of the program's geometry.
 import random
+import ./cracks { Limit }
 import ./grid { Grid, Point }
 import ./labels
 import ./meshes { Fold, as_plot3d, at, point }
@@ -49,21 +50,22 @@ fn expect_true_connection(mesh: Grid, there: [Str], back: [Str]) {
   expect follow(there, outside) == inside
 }
 
-// A row's kind, followed by its note, or by its donor if it's connected.
+// A row's kind, followed by its note, or by its donor if it's connected. A gap is left out.
 fn description(row: [Str]) -> Text {
+  if row[0] == "cracked" { return "cracked {row[7..11].join(" ")}" }
   rest = if row[0] == "connected" { row[7..9] } else { row[7..] }
   "{row[0]} {rest.join(" ")}".trim()
 }
 
 fn is_fault(described: Str) -> Bool {
-  described.starts_with("unmatched") or described.starts_with("multiply-claimed")
+  ["unmatched", "multiply-claimed", "cracked"].any(kind => described.starts_with(kind))
 }
 
 // A connection is listed under the lower of its two sides, and the way back follows it.
 fn expect_order(rows: [List<Str>]) {
   var places = List<(Int, Int, Int)>()
   for n, row in rows {
-    kind = all_kinds.find_where(word => word == row[0]) else panic("not a kind")
+    kind = kinds_with_gap.find_where(word => word == row[0]) else panic("not a kind")
     range = read_range(row[1..6])
     if row[0] == "connected" and n % 2 == 1 {
       expect places[places.size - 1] <= (kind, range.block, range.side)
@@ -114,9 +116,9 @@ fn expect_whole_rectangles(rows: [List<Str>]) {
   }
 }
 
-fn expect_agreement(mesh: Grid, tags: [Tag]) -> Map<Outer, Text> {
+fn expect_agreement(mesh: Grid, tags: [Tag], limit: Limit? = none) -> Map<Outer, Text> {
   read = meshes.read_grid(as_plot3d(mesh))
-  found = Survey(read, labels.parse(tags.map(tag => label_line(mesh, tag)).join("\n"), read))
+  found = Survey(read, labels_for(read, tags), limit)
   printed = text(found)
   rows =
     printed.lines().map(line => line.words().list()).filter(row => (row.first() else "#") != "#")
@@ -131,17 +133,37 @@ fn expect_agreement(mesh: Grid, tags: [Tag]) -> Map<Outer, Text> {
     }
   }
 
-  expect kinds == model.describe_all(mesh, tags)
+  var expected = model.describe_all(mesh, tags)
+  if limit is some(widest) {
+    cracked = model.cracks_in(mesh, tags, widest)
+    for face, fits in cracked {
+      expected[face] =
+        "cracked misses block {fits[0].partner.block} {side_names[fits[0].partner.side]}"
+    }
+
+    for row in rows.filter(row => row[0] == "cracked") {
+      gaps = read_range(row[1..6]).faces().map(face => cracked[face][0].gap)
+      expect row[11] == "by" and gaps.max() == i128(number(row[12]))
+    }
+  }
+
+  expect kinds == expected
   expect_order(rows)
   expect_whole_rectangles(rows)
   expect found.has_faults() == kinds.any((_, kind) => is_fault(kind))
-  counts = all_kinds.map(kind => "{kinds.count((_, each) => each.starts_with(kind))} {kind}")
+  listed = if limit is none { all_kinds } else { kinds_with_gap }
+  counts = listed.map(kind => "{kinds.count((_, each) => each.starts_with(kind))} {kind}")
   expect printed.ends_with("# {kinds.size} outer faces: {counts.join(", ")}\n")
   kinds
 }
 
 const all_kinds: List<Text> = ["connected", "labeled", "collapsed", "unmatched", "multiply-claimed"]
+const kinds_with_gap: List<Text> = all_kinds + ["cracked"]
 const clash_notes: List<Text> = ["overlaps", "at a flat cell"]
+
+fn labels_for(mesh: Grid, tags: [Tag]) -> labels.Labels {
+  labels.parse(tags.map(tag => label_line(mesh, tag)).join("\n"), mesh)
+}
 
 fn label_line(mesh: Grid, tag: Tag) -> Text {
   Range { block, side, from, to } = tag.range
@@ -252,6 +274,57 @@ test "the random meshes have every kind of face, and every note" {
   }
 
   for words in clash_notes { expect seen.count(each => each.contains(words)) >= 20 }
+}
+
+// Spreads a mesh out by `step`, and then moves some of its coordinates by up to 2.
+fn roughened(mesh: Grid, step: i128, seed: Int) -> Grid {
+  var rng = random.new(seed), rough = copy mesh
+  share = [0.01, 0.05, 0.5][rng.below(3)]
+  for edit block in rough.blocks {
+    for edit n in block.coordinates {
+      n = Int(step * n + Int.min_value() + if rng.chance(share) { rng.below(3) } else { 0 })
+    }
+  }
+
+  rough
+}
+
+// A mesh with cracks, whose cells may fill 64 bits, and a limit that may be as large as they are.
+fn cracked_case(warp: Warp, seed: Int) -> (Grid, List<Tag>, Limit) {
+  var rng = random.new(~seed)
+  (mesh, tags) = random_case(warp, seed)
+  highest = mesh.blocks.flat_map(block => block.coordinates).max() else panic("no points")
+  step = [3, 10, ((i128(1) << 64) - 3) / max(highest, 2)][rng.below(3)]
+  (roughened(mesh, step, seed), tags, [1, 2, 2, 2, Int(step)][rng.below(5)])
+}
+
+test "cracks agree with the model, and change no connection" (warp: Warp, seed: Int) {
+  set_time_limit(120s)
+  (mesh, tags, limit) = cracked_case(warp, seed)
+  _ = expect_agreement(mesh, tags, limit)
+
+  labeling = labels_for(mesh, tags)
+  expect Survey(mesh, labeling, limit).connections == Survey(mesh, labeling).connections
+}
+
+test "the random meshes have cracks between blocks, within a side, and with ties" {
+  var between = 0, within = 0, tied = 0
+  for warp in Warp.all {
+    for seed in 0..16 {
+      (mesh, tags, limit) = cracked_case(warp, seed)
+      _ = expect_agreement(mesh, tags, limit)
+      for face, fits in model.cracks_in(mesh, tags, limit) {
+        partner = fits[0].partner
+        between += Int(partner.block != face.block)
+        within += Int((partner.block, partner.side) == (face.block, face.side))
+        tied += Int(
+          fits.any(fit => fit.partner.block == partner.block and fit.partner.side != partner.side)
+        )
+      }
+    }
+  }
+
+  expect between >= 100 and within >= 10 and tied >= 10
 }
 
 // Two cells of any shape that share a face, which may be a thin wall, and are turned in any way.
