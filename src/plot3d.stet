@@ -1,5 +1,5 @@
-// Reads multi-block Plot3D text: the number of blocks, the three sizes of each block, and then each
-// block's coordinates. It's fed a line at a time, so that the text needn't be held in memory.
+// Reads and writes multi-block Plot3D text: the number of blocks, the three sizes of each, and then
+// each block's coordinates. It goes a line at a time, so that the text needn't be held in memory.
 import ./grid { Block, Grid }
 import ./indices { Index }
 import ./input { Invalid }
@@ -132,4 +132,23 @@ fn Reader.add_size(edit self, size: Index) {
 
   if grid.coordinate_count(size) is none { fail @invalid("{described}, which no file could hold") }
   @sizes.push(size)
+}
+
+// Each run of i gets a line of its own.
+pub fn write<E>(mesh: Grid, add: fn([u8]) fails E) {
+  add("{mesh.blocks.size}\n")
+  for block in mesh.blocks { add("{block.last.i} {block.last.j} {block.last.k}\n") }
+  for block in mesh.blocks {
+    for run in block.coordinates.chunks(block.last.i) { add(line_of(run)) }
+  }
+}
+
+fn line_of(numbers: [Int]) -> Text {
+  var line = ""
+  for n, number in numbers {
+    line.add_int(number)
+    line.push(if n + 1 < numbers.size { ' ' } else { '\n' })
+  }
+
+  line
 }

@@ -55,3 +55,20 @@ test "a file that lacks any of its numbers is refused" {
   words = cube.words().list()
   expect read_grid(words[..each(0..words.size)].join(" ")) fails Invalid { line: none, .. }
 }
+
+fn written(mesh: Grid) -> List<u8> {
+  var text = List<u8>()
+  write(mesh, line => text.extend(line))
+  text
+}
+
+test "writes a line for each run of i" {
+  expect written(read_grid(cube)).utf8()
+    == "1\n2 2 2\n0 1\n0 1\n0 1\n0 1\n0 0\n2 2\n0 0\n2 2\n0 0\n0 0\n-3 -3\n-3 -3\n"
+}
+
+test "a grid that's written reads back the same" (x: Int, y: Int) {
+  far = meshes.block(at(4, 2, 3), (i, j, k) => point(x, y, 100 * i + 10 * j + k))
+  mesh = Grid { blocks: [box(point(0, 0, 0), point(1, 2, 3)), far] }
+  expect read_grid(written(mesh)) == mesh
+}
