@@ -46,9 +46,30 @@ pub fn Block.point(self, index: Index) -> Point {
   claim result == @point_at(index.exact())
   claim never panics
 
-  at = ((index.k - 1) * @last.j + index.j - 1) * @last.i + index.i - 1
+  at = @offset_of(index)
   count = @coordinates.size / 3
   Point { x: @coordinates[at], y: @coordinates[count + at], z: @coordinates[2 * count + at] }
+}
+
+pub fn Block.move_point(edit self, index: Index, to: Point) {
+  require @has(index)
+  claim @last == old @last
+  claim every other: Index {
+    if @has(other) {
+      @point_at(other.exact())
+        == if other == index { to } else { (old self).point_at(other.exact()) }
+    }
+  }
+
+  at = @offset_of(index)
+  count = @coordinates.size / 3
+  @coordinates[at] = to.x
+  @coordinates[count + at] = to.y
+  @coordinates[2 * count + at] = to.z
+}
+
+fn Block.offset_of(self, index: Index) -> Int {
+  ((index.k - 1) * @last.j + index.j - 1) * @last.i + index.i - 1
 }
 
 // No number in the file stands for two points, or for two of a point's coordinates.
