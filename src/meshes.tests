@@ -34,6 +34,20 @@ pub fn brick(low: Point, high: Point) -> Block {
 // One cell that runs between two values of x, and from 0 to 10 in y and z.
 pub fn bar(from: Int, to: Int) -> Block { brick(point(from, 0, 0), point(to, 10, 10)) }
 
+// A diamond faces a square, and is as close to it by an eighth of a turn either way.
+pub fn square_and_diamond() -> List<Block> {
+  [bar(0, 10), block(at(2, 2, 2), (i, j, k) => point(10 * i, 5 + 5 * (j - k), 5 * (j + k) - 10))]
+}
+
+// Two cracked blocks, and a third whose jmin spans the crack between them.
+pub fn bridged() -> List<Block> {
+  bridge = block(
+    at(2, 2, 2),
+    (i, j, k) => point([[10, 11], [0, 20]][j - 1][i - 1], 20 * j - 10, 10 * k - 10),
+  )
+  [bar(0, 10), bar(11, 20), bridge]
+}
+
 // All 48 ways to swap and reverse a block's axes.
 pub fn all_transforms() -> List<Transform> {
   directions =

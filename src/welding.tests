@@ -1,0 +1,68 @@
+import ./grid { Block }
+import ./meshes { at, bar, brick, bridged, point }
+
+fn welded(blocks: List<Block>, limit: Limit, label_text: Str = "") -> List<Block> {
+  mesh = Grid { blocks }
+  weld(mesh, labels.parse(label_text, mesh), limit).mesh.blocks
+}
+
+test "the later block moves to the earlier one, however it's turned" {
+  turn = meshes.all_transforms()[each(0..48)]
+  expect welded([bar(0, 10), meshes.turned(bar(each(8, 12), 20), turn)], 2)
+    == [bar(0, 10), meshes.turned(bar(10, 20), turn)]
+}
+
+test "a tie between two partners is refused" {
+  expect welded([bar(0, 10), bar(11, 20), bar(9, 30)], 1) fails :tied_partners(_)
+}
+
+test "a tie between two pairings is refused" {
+  expect welded(meshes.square_and_diamond(), 5) fails :tied_pairings(_)
+}
+
+test "a crack that a label or a third face would claim is refused" {
+  expect welded([bar(0, 10), bar(11, 20)], 1, each("a 1 imax", "a 2 imin thin")) fails :left_open(
+    _,
+    :unconnected(:faulty(:label_on_join(_, _))),
+  )
+  expect welded([bar(0, 10), bar(11, 20), bar(12, 30)], 2) fails :left_open(
+    _,
+    :unconnected(:faulty(:crowded(_, _))),
+  )
+}
+
+test "a crack whose cell would be pressed flat is refused" {
+  var wedge = bar(9, 10)
+  wedge.move_point(at(2, 2, 2), point(10, 20, 20))
+  expect welded([bar(0, 10), wedge], 1) fails :left_open(_, :unconnected(:faulty(:flat_cell(_))))
+}
+
+test "an unmatched face may collapse, but a labeled one may not" {
+  expect welded(bridged(), 1)[2].point(at(2, 1, 1)) == point(10, 10, 0)
+  expect welded(bridged(), 1, "wall 3 jmin") fails :changed(
+    _,
+    :unconnected(:labeled(_)),
+    :unconnected(:collapsed),
+  )
+}
+
+test "a collapsed face may not open" {
+  needle = brick(point(11, 10, 10), point(11, 10, 30))
+  var bent = copy needle
+  bent.move_point(at(1, 2, 2), point(11, 10, 20))
+  expect welded([bar(0, 10), bar(11, 20), needle], 1)[2].point(at(1, 1, 1)) == point(10, 10, 10)
+  expect welded([bar(0, 10), bar(11, 20), bent], 1) fails :changed(_, :unconnected(:collapsed), _)
+}
+
+test "a connection may not be broken" {
+  // Only one corner, which lies on the crack, gives the last cell any depth.
+  var tent = brick(point(10, 10, 10), point(10, 30, 30))
+  tent.move_point(at(2, 1, 1), point(11, 10, 10))
+  tent.move_point(at(2, 2, 2), point(10, 40, 40))
+  floor = brick(point(0, 10, 10), point(10, 30, 30))
+  expect welded([bar(0, 10), bar(11, 20), floor, tent], 1) fails :changed(
+    _,
+    :connected(_, _),
+    :unconnected(:faulty(:flat_cell(_))),
+  )
+}
