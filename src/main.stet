@@ -10,19 +10,23 @@ import ./plot3d
 import ./report
 import ./surfaces { Face }
 import ./survey { Survey }
+import ./welding
 
 // Finds how the blocks of a mesh join, and lists the outer faces that don't.
 // GRID is multi-block Plot3D text with whole-number coordinates, or - for standard input.
-// Exits with 0 if the mesh is sound, 1 if it has faulty faces, and 2 if an input is refused.
+// Exits with 0 if the mesh is sound, 1 if it has faults, and 2 if an input or a weld is refused.
 data Options {
   grid: cli.FileOrDash,
   labels: cli.File?,  // boundary labels, in lines of NAME BLOCK SIDE [I:I J:J K:K] [thin]
   gap: Limit?,        // list the faces that miss each other by at most D as cracked
-}
+  weld: List<Bool>,   // close those cracks, and print the mended grid in place of the report
+} where gap is not none or weld.is_empty(), "--weld needs --gap"
 
 Options is cli.Cli {
   grid as "GRID", labels as "-l --labels FILE", gap as "--gap D"
 }
+
+fn Options.is_weld(self) -> Bool { not @weld.is_empty() }
 
 const sound: u8 = 0
 const has_faults: u8 = 1
@@ -82,16 +86,60 @@ fn read_labels(file: cli.File?, mesh: Grid) -> Labels {
   reading(named.text(), () => labels.parse(io.reader(named.path()).read_all(), mesh))
 }
 
-fn survey_inputs(options: Options) -> Survey {
+fn read_inputs(options: Options) -> (Grid, Labels) {
   mesh = read_grid(options.grid)
-  Survey(mesh, read_labels(options.labels, mesh), options.gap)
+  labeling = read_labels(options.labels, mesh)
+  (mesh, labeling)
+}
+
+fn exit_code(found: Survey) -> u8 {
+  if found.has_faults() { has_faults } else { sound }
+}
+
+fn refuse(message: Str) -> u8 {
+  io.report(input_refused, "gridmatch: {system.unquoted_line(message)}")
+}
+
+fn report_lost_output(error: io.Error) -> u8 {
+  io.report(output_lost, "gridmatch: the output is incomplete: {error}")
+}
+
+fn print_report(found: Survey) -> u8 {
+  io.with_stdout(add => add(report.text(found))) catch e { return report_lost_output(e) }
+  exit_code(found)
+}
+
+fn print_grid(mesh: Grid) { io.with_stdout(add => plot3d.write(mesh, add)) }
+
+fn print_welded(mesh: Grid, labeling: Labels, limit: Limit) -> u8 {
+  // Only a mended grid is printed. A weld that's refused prints none, and ends the run with 2.
+  claim before print_grid(printed) { welding.mends(mesh, printed, labeling, limit) }
+  claim if welding.weld failed _ { result == 2 and io.printed() == "".bytes }
+  claim welding.weld failed _ or print_grid.calls.size == 1
+
+  // The exit code is the mended grid's, with the same labels and no gap, unless output was lost.
+  claim if print_grid failed _ { result == 3 }
+  claim every print_grid(printed) returned _ {
+    result == Int(not survey.is_all_sound(printed, labeling, none))
+  }
+
+  moved = welding.weld(mesh, labeling, limit) catch e {
+    return refuse("can't weld: {report.reason(e)}")
+  }
+
+  code = exit_code(Survey(moved.mesh, labeling))
+  print_grid(moved.mesh) catch e { return report_lost_output(e) }
+  io.report(code, "gridmatch: points moved: {moved.point_count}")
 }
 
 fn main() -> u8 {
   // A valid command line always leads to reading both inputs, unless one is refused.
   claim cli.read<Options> called
-  claim after cli.read<Options>(_, _, _, _, _) returned _ {
-    read_grid failed _ or read_labels failed _ or (read_grid returned _ and read_labels returned _)
+  claim after cli.read<Options>(_, _, _, _, _) returned given {
+    given.weld.size > 1
+      or read_grid failed _
+      or read_labels failed _
+      or (read_grid returned _ and read_labels returned _)
   }
 
   // A refused input ends the run with 2, and no report is made.
@@ -99,33 +147,48 @@ fn main() -> u8 {
 
   // Otherwise the exit code says whether every outer face is sound, unless the output was lost.
   claim every cli.read<Options> returned given {
-    every read_grid returned mesh {
-      every read_labels returned labeling {
-        result
-          == if io.with_stdout failed _ {
-            3
-          } else if survey.is_all_sound(mesh, labeling, given.gap) {
-            0
-          } else {
-            1
-          }
+    every read_grid returned grid_read {
+      every read_labels returned labels_read {
+        given.is_weld()
+          or result
+            == if io.with_stdout failed _ {
+              3
+            } else {
+              Int(not survey.is_all_sound(grid_read, labels_read, given.gap))
+            }
       }
     }
   }
 
-  // What's printed is the survey's whole report, and nothing else.
-  claim every Survey.new returned surveyed {
-    result == 3 or io.printed() == report.text(surveyed).bytes
+  // With --weld, it's the inputs as they were read that are welded, and that gives the exit code.
+  claim after cli.read<Options>(_, _, _, _, _) returned given {
+    given.weld.size != 1
+      or read_grid failed _
+      or read_labels failed _
+      or (report.text never called
+        and any print_welded(_, _, widest) returned code { given.gap == widest and result == code })
+  }
+
+  claim before print_welded(to_weld, its_labels, _) {
+    (any read_grid returned grid_read { grid_read == to_weld })
+      and any read_labels returned labels_read { identical(labels_read, its_labels) }
+  }
+
+  // Without --weld, what's printed is the survey's whole report, and nothing else.
+  claim every cli.read<Options> returned given {
+    every Survey.new returned surveyed {
+      given.is_weld() or result == 3 or io.printed() == report.text(surveyed).bytes
+    }
   }
 
   options = cli.read<Options>("gridmatch", reject_repeats: true) catch e { return cli.report(e) }
-  found = survey_inputs(options) catch e {
-    return io.report(input_refused, "gridmatch: {system.unquoted_line(e.message)}")
+
+  // The flag's uses are counted, since `reject_repeats` only covers options that take a value.
+  if options.weld.size > 1 {
+    return cli.report(cli.invalid("gridmatch", "--weld was given twice"))
   }
 
-  io.with_stdout(add => add(report.text(found))) catch e {
-    return io.report(output_lost, "gridmatch: the output is incomplete: {e}")
-  }
-
-  if found.has_faults() { has_faults } else { sound }
+  (mesh, labeling) = read_inputs(options) catch e { return refuse(e.message) }
+  if options.is_weld() and options.gap is some(limit) { return print_welded(mesh, labeling, limit) }
+  print_report(Survey(mesh, labeling, options.gap))
 }

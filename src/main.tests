@@ -599,3 +599,106 @@ test "a gap is one whole number from 1 to 2^63 - 1" with scenarios {
     expect run_command("grid --gap 9223372036854775807").stdout.ends_with(", 6 cracked\n")
   })
 }
+
+test "a weld also moves the point of a third block that's joined there" with scenarios {
+  expected = [
+    "3\n2 5 2\n5 2 2\n2 2 2\n" + "0 10\n".repeat(10),
+    "0 0\n10 10\n20 20\n30 30\n40 40\n".repeat(2),
+    "0 0\n".repeat(5) + "10 10\n".repeat(5),
+    "10 10 10 10 10\n20 20 20 20 20\n".repeat(2),
+    "40 30 20 10 0\n".repeat(4),
+    "0 0 0 0 0\n".repeat(2) + "10 10 10 10 10\n".repeat(2),
+    "10 20\n".repeat(4) + "30 30\n40 40\n".repeat(2) + "10 10\n10 10\n20 20\n20 20\n",
+  ].join("")
+
+  var third = meshes.brick(point(10, 30, 10), point(20, 40, 20))
+  third.move_point(meshes.at(1, 2, 1), point(10, 38, 13))
+  second_labels = far_but(2, :jmin).replace("kmax", "kmax 2:5 1:2 2:2")
+  with_grid(rounded_apart() + [third], () => {
+    expect run_with("--gap 3 --weld", far_but(1, :imax) + second_labels + far_but(3, :kmin))
+      == CommandResult { exit_code: 0, stdout: expected, stderr: "gridmatch: points moved: 3\n" }
+  })
+}
+
+test "a ring is welded to itself, and each end may have the first point" with scenarios {
+  ring = """
+    1
+    5 2 2
+    101 0 -100 0 100 200 0 -200 0 200 100 0 -100 0 100 200 0 -200 0 199
+    0 -100 0 100 0 0 -200 0 200 0 0 -100 0 100 0 0 -200 0 200 -1
+    0 0 0 0 0 0 0 0 0 0 100 100 100 100 100 100 100 100 100 100
+
+    """
+  expected = """
+    1
+    5 2 2
+    101 0 -100 0 101
+    200 0 -200 0 200
+    100 0 -100 0 100
+    200 0 -200 0 200
+    0 -100 0 100 0
+    0 -200 0 200 0
+    0 -100 0 100 0
+    0 -200 0 200 0
+    0 0 0 0 0
+    0 0 0 0 0
+    100 100 100 100 100
+    100 100 100 100 100
+
+    """
+  with_grid([], () => {
+    expect run_command("- --gap 1 --weld", input: ring)
+      == CommandResult { exit_code: 1, stdout: expected, stderr: "gridmatch: points moved: 2\n" }
+  })
+}
+
+test "a grid with no cracks is still printed" with scenarios {
+  with_grid([bar(0, 10), bar(12, 20)], () => {
+    result = run_command("grid --gap 1 --weld")
+    expect (result.exit_code, result.stderr) == (1, "gridmatch: points moved: 0\n")
+    expect meshes.read_grid(result.stdout).blocks == [bar(0, 10), bar(12, 20)]
+  })
+}
+
+test "--weld needs a gap, and may be given only once" with scenarios {
+  with_grid([bar(0, 10)], () => {
+    expect run_command("grid --weld") == refused("--weld needs --gap (see --help)")
+    expect run_command("grid --gap 1 --weld --weld")
+      == refused("--weld was given twice (see --help)")
+  })
+}
+
+fn expect_no_weld(blocks: List<Block>, gap: Int, label_text: Str, reason: Str) {
+  with_grid(blocks, () => {
+    expect run_with("--gap {gap} --weld", label_text) == refused("can't weld: {reason}")
+  })
+}
+
+test "a crack with a label on it isn't welded" with scenarios {
+  reason = "block 1 imax 2:2 1:2 1:2 wouldn't be connected to its partner, but would be "
+    + "multiply-claimed (meets block 2 imin across the label wall)"
+  expect_no_weld([bar(0, 10), bar(11, 20)], 1, "wall 1 imax", reason)
+}
+
+test "cracks aren't welded if their links would carry a point too far" with scenarios {
+  var second = bar(10, 20), third = meshes.brick(point(10, 10, 0), point(20, 20, 10))
+  second.move_point(meshes.at(1, 2, 1), point(10, 10, 1))
+  third.move_point(meshes.at(1, 1, 1), point(10, 10, 2))
+  reason = "block 3's point 1 1 1 would move by 2, which is over --gap"
+  expect_no_weld([bar(0, 10), second, third], 1, "", reason)
+}
+
+test "says which face has two partners" with scenarios {
+  reason = "the gap of block 1 imax 2:2 1:2 1:2 is tied between two partners"
+  expect_no_weld([bar(0, 10), bar(11, 20), bar(9, 30)], 1, "", reason)
+}
+
+test "says which face has two pairings" with scenarios {
+  reason = "the gap of block 1 imax 2:2 1:2 1:2 is tied between two pairings"
+  expect_no_weld(meshes.square_and_diamond(), 5, "", reason)
+}
+
+test "says which face a weld would change" with scenarios {
+  reason = "block 3 jmin 1:2 1:1 1:2 would change from labeled (wall) to collapsed"
+  expect_no_weld(meshes.bridged(), 1, "wall 3 jmin", reason)
+}

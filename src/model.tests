@@ -208,3 +208,60 @@ pub fn cracks_in(mesh: Grid, tags: [Tag], limit: Int) -> Map<Outer, List<Fit>> {
 
   closest
 }
+
+// Moves each point to the first point that it's linked to, directly or through others.
+fn merged(mesh: Grid, links: [(Point, Point)]) -> Grid {
+  var targets = Map<Point, Point>()
+  for first in points_of(mesh) {
+    var waiting: List<Point> = [first]
+    while waiting.pop() is some(next) {
+      if targets.has(next) { continue }
+      targets[next] = first
+      for (a, b) in links {
+        if a == next or b == next { waiting.extend([a, b]) }
+      }
+    }
+  }
+
+  blocks = List.filled_by(mesh.blocks.size, n => {
+    meshes.block(mesh.blocks[n].last, (i, j, k) => targets[position(mesh, n + 1, [i, j, k])])
+  })
+
+  Grid { blocks }
+}
+
+fn points_of(mesh: Grid) -> List<Point> {
+  mesh.blocks.flat_map(block => {
+    (numbers, count) = (block.coordinates, block.coordinates.size / 3)
+    List.filled_by(count, n => point(numbers[n], numbers[count + n], numbers[2 * count + n]))
+  })
+}
+
+// A refusal holds some words of its reason.
+pub type Outcome = welded(mended: Grid, points_moved: Int) | refused(Text)
+
+pub fn weld(mesh: Grid, tags: [Tag], limit: Int) -> Outcome {
+  cracked = cracks_in(mesh, tags, limit)
+  if cracked.any((_, closest) => closest.size > 1) { return :refused("is tied") }
+
+  mended = merged(mesh, cracked.values().flat_map(closest => closest[0].pairs))
+  (from, to) = (points_of(mesh), points_of(mended))
+  moves = List.filled_by(from.size, n => distance(from[n], to[n]))
+  if moves.any(move => move > limit) { return :refused("would move") }
+
+  (before, after) = (describe_all(mesh, tags), describe_all(mended, tags))
+  for face, closest in cracked {
+    partner = closest[0].partner
+    if after[face] != "connected {partner.block} {side_names[partner.side]}" {
+      return :refused("wouldn't be connected")
+    }
+  }
+
+  for face, described in before {
+    kind = described.cut(' ').0
+    is_kept = kind is "connected" | "labeled" | "collapsed" and not cracked.has(face)
+    if is_kept and not after[face].starts_with(kind) { return :refused("would change") }
+  }
+
+  :welded(mended, moves.count(move => move > 0))
+}

@@ -1,10 +1,12 @@
 // Writes a survey as text. Every line is a patch, a blank, or a comment that starts with #.
+// It also words the reason why a weld is refused.
 import unicode
 import ./connections { Connection }
 import ./indices { Axis, Index }
-import ./surfaces { Patch, Surface }
+import ./surfaces { Face, Patch, Surface }
 import ./survey { Finding, Miss, Survey }
-import ./verdicts { Status }
+import ./verdicts { Status, Verdict }
+import ./welding { Refusal }
 
 pub fn text(found: Survey) -> Text {
   var sections = List<Text>()
@@ -124,4 +126,29 @@ fn range_cells(surface: Surface, from: Index, to: Index) -> List<Text> {
   var cells: List<Text> = ["{surface.block}", surface.side.name]
   for axis in Axis.all { cells.push("{from.along(axis)}:{to.along(axis)}") }
   cells
+}
+
+pub fn reason(refusal: Refusal) -> Text {
+  match refusal {
+    :tied_partners(face) => "the gap of {located(face)} is tied between two partners"
+    :tied_pairings(face) => "the gap of {located(face)} is tied between two pairings"
+    :too_far(point) => {
+      Index { i, j, k } = point.index
+      "block {point.block}'s point {i} {j} {k} would move by {point.distance}, which is over --gap"
+    }
+    :left_open(face, after) =>
+      "{located(face)} wouldn't be connected to its partner, but would be {described(after)}"
+    :changed(face, before, after) =>
+      "{located(face)} would change from {described(before)} to {described(after)}"
+  }
+}
+
+fn located(face: Face) -> Text {
+  "block " + range_cells(face.surface, face.low, face.corners()[2]).join(" ")
+}
+
+fn described(verdict: Verdict) -> Text {
+  :unconnected(status) = verdict else return "connected"
+  kind = kind_of(status).word
+  if note(status) is some(words) { "{kind} ({words})" } else { kind }
 }

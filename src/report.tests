@@ -327,6 +327,58 @@ test "the random meshes have cracks between blocks, within a side, and with ties
   expect between >= 100 and within >= 10 and tied >= 10
 }
 
+fn expect_same_weld(mesh: Grid, tags: [Tag], limit: Limit) -> model.Outcome {
+  expected = model.weld(mesh, tags, limit)
+  labeling = labels_for(mesh, tags)
+  moved = welding.weld(mesh, labeling, limit) catch e {
+    expect expected is :refused(words) and reason(e).contains(words)
+    return expected
+  }
+
+  expect expected == :welded(moved.mesh, moved.point_count)
+  expected
+}
+
+// Up to eight blocks around one point, which were rounded separately and are turned in any way.
+fn rounded_lattice(seed: Int) -> (Grid, List<Tag>, Limit) {
+  var rng = random.new(~seed)
+  turns = meshes.all_transforms()
+  blocks = List.filled_by(rng.between(2, 8), n => {
+    (x, y, z) = (n % 2, n / 2 % 2 * 2, n / 4)
+    meshes.turned(meshes.box(point(x, y, z), point(x + 1, y + 2, z + 1)), turns[rng.below(48)])
+  })
+
+  // A block that's shrunk to that point has faces that a weld may open or collapse.
+  speck = meshes.block(at(2, 2, 2), (_, _, _) => point(1, 2, 1))
+  mesh = Grid { blocks: if rng.chance(0.5) { blocks + [speck] } else { blocks } }
+  speck_sides = model.sides(mesh).filter(side => side.block > blocks.size)
+  tags = speck_sides.map(range => Tag { range, name: "wall", is_thin: true })
+  (roughened(mesh, [10, (1 << 62) - 1][rng.below(2)], seed), tags, rng.between(1, 2))
+}
+
+test "a weld agrees with the model" (warp: Warp, seed: Int) {
+  set_time_limit(120s)
+  for (mesh, tags, limit) in [cracked_case(warp, seed), rounded_lattice(seed)] {
+    _ = expect_same_weld(mesh, tags, limit)
+  }
+}
+
+test "the random meshes are welded, and refused for every reason" {
+  set_time_limit(120s)
+  var seen = List<model.Outcome>()
+  for seed in 0..60 {
+    for (mesh, tags, limit) in Warp.all.map(warp => cracked_case(warp, seed))
+        + [rounded_lattice(seed)] {
+      seen.push(expect_same_weld(mesh, tags, limit))
+    }
+  }
+
+  expect seen.count(outcome => outcome is :welded(_, count) and count > 0) >= 30
+  for words in ["is tied", "would move", "wouldn't be connected", "would change"] {
+    expect (words, seen.has(:refused(words))) == (words, true)
+  }
+}
+
 // Two cells of any shape that share a face, which may be a thin wall, and are turned in any way.
 fn random_pair(seed: Int) -> (Grid, List<Tag>) {
   var rng = random.new(seed)

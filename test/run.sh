@@ -37,6 +37,10 @@ diff expected out
 if [ -w /dev/full ]; then
   expect_exit 3 sh -c '"$PROGRAM" pair.xyz > /dev/full'
   expect_text err 'the output is incomplete'
+
+  echo '1  2 2 2  0 9 0 9 0 9 0 9  0 0 9 9 0 0 9 9  0 0 0 0 9 9 9 9' > cube.xyz
+  expect_exit 3 sh -c '"$PROGRAM" cube.xyz --gap 1 --weld > /dev/full'
+  expect_text err 'the output is incomplete'
 fi
 
 expect_exit 2 "$PROGRAM" missing
