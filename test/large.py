@@ -28,19 +28,29 @@ def write_grid(blocks):
                 out.write(run * [sizes[1] * sizes[2], sizes[2], 1][place])
 
 
-def check(name, blocks, labels, exit_code, connections, counts):
-    write_grid(blocks)
+def run(name, labels, options):
     with open("grid.labels", "w") as out:
         out.write("\n".join(labels))
     start = time.monotonic()
-    command = [os.environ["PROGRAM"], "grid.xyz", "--labels", "grid.labels"]
+    command = [os.environ["PROGRAM"], "grid.xyz", "--labels", "grid.labels", *options]
     result = subprocess.run(command, capture_output=True, text=True)
     print(f"{name}: {time.monotonic() - start:.1f} s")
+    return result
+
+
+def check(name, blocks, *expected, gap=None):
+    write_grid(blocks)
+    check_report(name, *expected, gap=gap)
+
+
+def check_report(name, labels, exit_code, connections, counts, gap=None):
+    result = run(name, labels, ["--gap", str(gap)] if gap else [])
     assert (result.returncode, result.stderr) == (exit_code, ""), (result.returncode, result.stderr)
 
     lines = result.stdout.splitlines()
     assert sum(line.startswith("connected") for line in lines) == 2 * connections
     kinds = ["connected", "labeled", "collapsed", "unmatched", "multiply-claimed"]
+    kinds += ["cracked"] if gap else []
     totals = ", ".join(f"{counts.get(kind, 0)} {kind}" for kind in kinds)
     assert lines[-1] == f"# {sum(counts.values())} outer faces: {totals}", lines[-1]
 
@@ -77,3 +87,30 @@ for i, j in itertools.product(range(1, side + 1), repeat=2):
     labels.append(f"{['black', 'white'][(i + j) % 2]} 1 kmin {i}:{i + 1} {j}:{j + 1} 1:1")
 sheet = box(range(side + 1), range(side + 1), [0, 1])
 check("a checkerboard of labels", [sheet], labels, 0, 0, {"labeled": 2 * side**2 + 4 * side})
+
+# A million loose faces, with a gap that's only just smaller than the cells.
+across, up = range(0, 5000 * SCALE + 1, 10), range(0, 5001, 10)
+faces, rims = 250_000 * SCALE, 2000 * (SCALE + 1)
+sheets = [box(across, up, [0, 10]), box(across[::-1], up, [11, 21], (2, 0, 1))]
+counts = {"cracked": 2 * faces, "unmatched": 2 * faces + rims}
+check("cracked sheets", sheets, [], 1, 0, counts, gap=9)
+
+welded = run("welding them", [], ["--gap", "9", "--weld"])
+message = f"gridmatch: points moved: {len(across) * len(up)}\n"
+assert (welded.returncode, welded.stderr) == (1, message), (welded.returncode, welded.stderr)
+with open("grid.xyz", "w") as out:
+    out.write(welded.stdout)
+check_report("welded sheets", [], 1, 1, {"connected": 2 * faces, "unmatched": 2 * faces + rims})
+
+# A million long triangles, half of which share one corner, and half another.
+count = 500_000 * SCALE
+with open("grid.xyz", "w") as out:
+    zeros, far = "0 " * (count + 1), f"{10 * count} " * (count + 1)
+    rim = "".join(f"{10 * i} " for i in range(count + 1))
+    print(1, count + 1, 2, 2, (zeros + rim) * 2, (zeros + far) * 2, zeros * 2, far * 2, file=out)
+check_report("a fan", [], 1, 0, {"collapsed": count, "unmatched": 3 * count + 2}, gap=9)
+
+# Every block's kmin has the same center.
+count = 50_000 * SCALE
+nested = [box([-10 * n, 10 * n], [-10 * n, 10 * n], [0, 10]) for n in range(1, count + 1)]
+check("nested blocks", nested, [], 1, 0, {"unmatched": 6 * count}, gap=9)
