@@ -105,8 +105,7 @@ pub fn find(mesh: Grid, census: Census, labeling: Labels, limit: Limit?) -> Crac
 
   widest = limit else return Map()
   loose = loose_faces(mesh, census, labeling)
-  quads = loose.map(face => face.quad(mesh))
-  finder = Finder(quads)
+  finder = Finder(loose.map(face => face.quad(mesh)))
   var found: Cracks = Map()
   for done, next in loose {
     invariant every face, crack in found { crack.fits(mesh, labeling, limit, face) }
@@ -114,11 +113,21 @@ pub fn find(mesh: Grid, census: Census, labeling: Labels, limit: Limit?) -> Crac
       found.has(face) or not is_cracked(mesh, labeling, limit, face)
     }
 
-    others = finder.near(quads[done], widest).map(number => loose[number])
+    others = candidates(finder, mesh, loose, next, widest)
     if crack_of(mesh, labeling, widest, next, others) is some(crack) { found[next] = crack }
   }
 
   found
+}
+
+fn candidates(finder: Finder, mesh: Grid, loose: [Face], face: Face, limit: Limit) -> List<Face> {
+  proved require every number, other in loose { finder.holds(number, other.shape(mesh)) }
+  claim every other in result { loose.has(other) }
+  claim every other in loose {
+    if gaps.are_within(face.shape(mesh), other.shape(mesh), limit) { result.has(other) }
+  }
+
+  finder.near(face.quad(mesh), limit).map(number => loose[number])
 }
 
 fn loose_faces(mesh: Grid, census: Census, labeling: Labels) -> List<Face> {

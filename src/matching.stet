@@ -118,6 +118,10 @@ pub fn Census.neighbors(self, mesh: Grid, face: Face) -> Neighbors {
   if group.size == 2 { :one(first) } else { :several(first, group.size - 1) }
 }
 
+spec fn Census.files_alone(self, key: [Point; 4], face: Face) -> Bool {
+  @by_corners.get(key) is some(group) and group.size == 1 and group[0] == face
+}
+
 // The faces that aren't collapsed, and have no neighbor.
 pub fn Census.loners(self, _mesh: Grid) -> List<Face> {
   proved require @is_complete(_mesh)
@@ -127,7 +131,17 @@ pub fn Census.loners(self, _mesh: Grid) -> List<Face> {
 
   var faces = List<Face>()
   for _, group in @by_corners {
+    invariant every face: Face {
+      faces.has(face) == any key: [Point; 4] { @files_alone(key, face) and not _rest.has(key) }
+    }
+
     if group.size == 1 { faces.push(group[0]) }
+  }
+
+  prove every face: Face {
+    faces.has(face) == (is_real(_mesh, face) and is_alone(_mesh, face))
+  } by {
+    a_loner_is_filed_alone(self, _mesh, face)
   }
 
   faces

@@ -205,8 +205,11 @@ fn Survey.add_side(
       :near_end(donor, mapping) => @connections.push(Connection { patch, donor, mapping })
       :far_end => {}
       :unconnected(status) => @findings.push(Finding { patch, status })
-      :cracked(partner) =>
-        @misses.push(Miss { patch, partner, widest_gap: widest_gap(cracked, patch) })
+      :cracked(partner) => {
+        miss = Miss { patch, partner, widest_gap: widest_gap(cracked, patch) }
+        proof cracks_make_a_miss(mesh, labeling, @limit, cracked, miss)
+        @misses.push(miss)
+      }
     }
   }
 }

@@ -26,3 +26,32 @@ proof fn nothing_is_missed(
     }
   }
 }
+
+proof fn cracks_make_a_miss(
+  mesh: Grid,
+  labeling: Labels,
+  limit: Limit?,
+  cracked: Cracks,
+  miss: Miss,
+) {
+  require cracks.are_all(cracked, mesh, labeling, limit), miss.patch.is_outer(mesh)
+  require every face: Face {
+    if miss.patch.has_face(face) {
+      cracked.get(face) is some(crack)
+        and crack.best.partner.surface == miss.partner
+        and crack.best.gap <= miss.widest_gap
+    }
+  }
+
+  require any face: Face {
+    miss.patch.has_face(face) and cracked[face].best.gap == miss.widest_gap
+  }
+
+  claim miss.fits(mesh, labeling, limit)
+
+  prove every face: Face {
+    if miss.patch.has_face(face) {
+      misses_by(mesh, labeling, limit, face, miss.partner, cracked[face].best.gap)
+    }
+  }
+}
