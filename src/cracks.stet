@@ -190,3 +190,19 @@ fn close_pairings(mesh: Grid, limit: Limit, face: Face, partner: Face) -> List<P
     if gap <= limit { Pairing { partner, placement, gap: Int(gap) } } else { none }
   })
 }
+
+// A crack is never seen from only one side.
+pub proof fn partner_is_cracked(
+  mesh: Grid,
+  labeling: Labels,
+  limit: Limit,
+  face: Face,
+  there: Pairing,
+) {
+  require there.is_crack(mesh, labeling, limit, face)
+  claim is_cracked(mesh, labeling, limit, there.partner)
+
+  gaps.closeness_is_mutual(face.shape(mesh), there.partner.shape(mesh), there.placement)
+  back = Pairing { partner: face, placement: there.placement.undone(), gap: there.gap }
+  prove back.is_crack(mesh, labeling, limit, there.partner)
+}

@@ -41,6 +41,10 @@ pub spec fn are_within(here: Quad, there: Quad, limit: Int) -> Bool {
   any placement: Placement { exact_gap(here, there, placement) <= limit }
 }
 
+pub proof fn closeness_is_mutual(here: Quad, there: Quad, placement: Placement) {
+  claim exact_gap(there, here, placement.undone()) == exact_gap(here, there, placement)
+}
+
 // Whether the corners are close in turn, starting anywhere and going either way around.
 spec fn follows_closely(here: Quad, there: Quad, limit: Int) -> Bool {
   any start in 0..4 {

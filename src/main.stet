@@ -26,8 +26,6 @@ Options is cli.Cli {
   grid as "GRID", labels as "-l --labels FILE", gap as "--gap D"
 }
 
-fn Options.is_weld(self) -> Bool { not @weld.is_empty() }
-
 const sound: u8 = 0
 const has_faults: u8 = 1
 const input_refused: u8 = 2
@@ -97,10 +95,14 @@ fn exit_code(found: Survey) -> u8 {
 }
 
 fn refuse(message: Str) -> u8 {
+  claim result == 2
+
   io.report(input_refused, "gridmatch: {system.unquoted_line(message)}")
 }
 
 fn report_lost_output(error: io.Error) -> u8 {
+  claim result == 3
+
   io.report(output_lost, "gridmatch: the output is incomplete: {error}")
 }
 
@@ -149,7 +151,7 @@ fn main() -> u8 {
   claim every cli.read<Options> returned given {
     every read_grid returned grid_read {
       every read_labels returned labels_read {
-        given.is_weld()
+        given.weld.size == 1
           or result
             == if io.with_stdout failed _ {
               3
@@ -177,7 +179,7 @@ fn main() -> u8 {
   // Without --weld, what's printed is the survey's whole report, and nothing else.
   claim every cli.read<Options> returned given {
     every Survey.new returned surveyed {
-      given.is_weld() or result == 3 or io.printed() == report.text(surveyed).bytes
+      given.weld.size == 1 or result == 3 or io.printed() == report.text(surveyed).bytes
     }
   }
 
@@ -189,6 +191,9 @@ fn main() -> u8 {
   }
 
   (mesh, labeling) = read_inputs(options) catch e { return refuse(e.message) }
-  if options.is_weld() and options.gap is some(limit) { return print_welded(mesh, labeling, limit) }
+  if options.weld.size == 1 and options.gap is some(limit) {
+    return print_welded(mesh, labeling, limit)
+  }
+
   print_report(Survey(mesh, labeling, options.gap))
 }

@@ -234,6 +234,14 @@ pub spec fn Placement.corners(self) -> [Int; 4] {
   }
 }
 
+pub spec fn Placement.undone(self) -> Placement {
+  match self {
+    :quarter_turn => :quarter_turn_back
+    :quarter_turn_back => :quarter_turn
+    else => self
+  }
+}
+
 spec fn Placement.fits(self, here: Quad, there: Quad) -> Bool {
   every n in 0..4 { here.corners[n] == there.corners[@corners()[n]] }
 }

@@ -1,5 +1,7 @@
 // Closes a grid's cracks by moving its points, or says why that can't be done.
-import ./cracks { Cracks, Limit, Pairing }
+part proofs/welding
+
+import ./cracks { Crack, Cracks, Limit }
 import ./gaps
 import ./grid { Grid, Point }
 import ./groups { Groups, Moved, TooFar }
@@ -45,19 +47,21 @@ spec fn only_moves_cracks(mesh: Grid, mended: Grid, labeling: Labels, limit: Lim
   }
 }
 
-// Whether a cracked face is now connected to its partner, and any other sound face keeps its kind.
-spec fn mends_face(mesh: Grid, mended: Grid, labeling: Labels, limit: Limit, face: Face) -> Bool {
+// Whether the face has just one best pairing, and the mended grid connects it to that partner.
+spec fn closes(mesh: Grid, mended: Grid, labeling: Labels, limit: Limit, face: Face) -> Bool {
+  any crack: Crack {
+    crack.fits(mesh, labeling, limit, face)
+      and crack.rival is none
+      and verdicts.should_connect(mended, labeling, face, crack.best.partner)
+  }
+}
+
+// Whether a face that was connected, labeled or collapsed still is, and in the same way.
+spec fn keeps_verdict(mesh: Grid, mended: Grid, labeling: Labels, face: Face) -> Bool {
   opaque
 
-  if cracks.is_cracked(mesh, labeling, limit, face) {
-    any best: Pairing {
-      best.is_best(mesh, labeling, limit, face)
-        and verdicts.should_connect(mended, labeling, face, best.partner)
-    }
-  } else {
-    not verdicts.is_sound(mesh, labeling, face) or any kept: Verdict {
-      kept.fits(mesh, labeling, face) and kept.fits(mended, labeling, face)
-    }
+  not verdicts.is_sound(mesh, labeling, face) or any kept: Verdict {
+    kept.fits(mesh, labeling, face) and kept.fits(mended, labeling, face)
   }
 }
 
@@ -65,7 +69,11 @@ pub spec fn mends(mesh: Grid, mended: Grid, labeling: Labels, limit: Limit) -> B
   stays_close(mesh, mended, limit)
     and only_moves_cracks(mesh, mended, labeling, limit)
     and every face: Face {
-      not face.is_outer(mesh) or mends_face(mesh, mended, labeling, limit, face)
+      if cracks.is_cracked(mesh, labeling, limit, face) {
+        closes(mesh, mended, labeling, limit, face)
+      } else {
+        not face.is_outer(mesh) or keeps_verdict(mesh, mended, labeling, face)
+      }
     }
 }
 
@@ -74,44 +82,95 @@ pub fn weld(mesh: Grid, labeling: Labels, limit: Limit) -> Moved {
 
   census = Census(mesh)
   cracked = cracks.find(mesh, census, labeling, limit)
+  refuse_ties(cracked)
+  linked = linked_corners(mesh, cracked)
+  proof links_lie_on_cracks(mesh, labeling, limit, cracked, linked)
+  moved = linked.merge(mesh, limit) catch e { fail Refusal.too_far(e) }
+  recount = Census(moved.mesh)
+  refuse_open_cracks(moved.mesh, recount, labeling, cracked)
+  sides = surfaces.all(mesh)
+  for done, surface in sides {
+    invariant every face: Face {
+      if face.is_outer(mesh) and sides[..done].has(face.surface) and not cracked.has(face) {
+        keeps_verdict(mesh, moved.mesh, labeling, face)
+      }
+    }
+
+    others = surface.whole(mesh).faces().filter(face => not cracked.has(face))
+    refuse_changes(mesh, census, moved.mesh, recount, labeling, others)
+  }
+
+  moved
+}
+
+fn refuse_ties(cracked: Cracks) {
+  claim succeeds == every _, crack in cracked { crack.rival is none }
+
   for face, crack in cracked {
-    if crack.rival is some(rival) {
-      if rival.partner == crack.best.partner { fail Refusal.tied_pairings(face) }
-      fail Refusal.tied_partners(face)
+    rival = crack.rival else continue
+    if rival.partner == crack.best.partner { fail Refusal.tied_pairings(face) }
+    fail Refusal.tied_partners(face)
+  }
+}
+
+fn linked_corners(mesh: Grid, cracked: Cracks) -> Groups {
+  claim links_only_cracks(result, mesh, cracked)
+
+  var linked = Groups()
+  for face, crack in cracked {
+    opposite = crack.best.placement.arrange(crack.best.partner.quad(mesh))
+    for n, corner in face.quad(mesh).corners {
+      invariant links_only_cracks(linked, mesh, cracked)
+
+      linked.link(corner, opposite.corners[n])
     }
   }
 
-  moved = linked_corners(mesh, cracked).merge(mesh, limit) catch e { fail Refusal.too_far(e) }
-  mended = moved.mesh
-  recount = Census(mended)
+  linked
+}
+
+spec fn links_only_cracks(linked: Groups, mesh: Grid, cracked: Cracks) -> Bool {
+  every position: Point {
+    not linked.has(position) or any face, crack in cracked {
+      face.shape(mesh).corners.has(position) or crack.best.partner.shape(mesh).corners.has(position)
+    }
+  }
+}
+
+fn refuse_open_cracks(mended: Grid, recount: Census, labeling: Labels, cracked: Cracks) {
+  proved require recount.is_complete(mended) and every face, _ in cracked { face.is_outer(mended) }
+  claim succeeds == every face, crack in cracked {
+    verdicts.should_connect(mended, labeling, face, crack.best.partner)
+  }
+
   for face, crack in cracked {
     after = verdicts.judge(mended, recount, labeling, face)
     if not (after is :connected(neighbor, _) and neighbor == crack.best.partner) {
       fail Refusal.left_open(face, after)
     }
   }
-
-  for surface in surfaces.all(mesh) {
-    for face in surface.whole(mesh).faces() {
-      if cracked.has(face) { continue }
-      before = verdicts.judge(mesh, census, labeling, face)
-      if before is :unconnected(:faulty(_)) { continue }
-
-      // Points that coincide move together, so a face that keeps its kind keeps its whole verdict.
-      after = verdicts.judge(mended, recount, labeling, face)
-      if after != before { fail Refusal.changed(face, before, after) }
-    }
-  }
-
-  moved
 }
 
-fn linked_corners(mesh: Grid, cracked: Cracks) -> Groups {
-  var linked = Groups()
-  for face, crack in cracked {
-    opposite = crack.best.placement.arrange(crack.best.partner.quad(mesh))
-    for n, corner in face.quad(mesh).corners { linked.link(corner, opposite.corners[n]) }
+fn refuse_changes(
+  mesh: Grid,
+  census: Census,
+  mended: Grid,
+  recount: Census,
+  labeling: Labels,
+  faces: [Face],
+) {
+  proved require census.is_complete(mesh) and recount.is_complete(mended)
+  proved require every face in faces { face.is_outer(mesh) and face.is_outer(mended) }
+  claim if succeeds {
+    every face in faces { keeps_verdict(mesh, mended, labeling, face) }
   }
 
-  linked
+  for face in faces {
+    before = verdicts.judge(mesh, census, labeling, face)
+    if before is :unconnected(:faulty(_)) { continue }
+
+    // Points that coincide move together, so a face that keeps its kind keeps its whole verdict.
+    after = verdicts.judge(mended, recount, labeling, face)
+    if after != before { fail Refusal.changed(face, before, after) }
+  }
 }
