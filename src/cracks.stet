@@ -108,6 +108,7 @@ pub fn find(mesh: Grid, census: Census, labeling: Labels, limit: Limit?) -> Crac
   finder = Finder(loose.map(face => face.quad(mesh)))
   var found: Cracks = Map()
   for done, next in loose {
+    // Every crack so far is a true one, and none has been passed over.
     invariant every face, crack in found { crack.fits(mesh, labeling, limit, face) }
     invariant every face in loose[..done] {
       found.has(face) or not is_cracked(mesh, labeling, limit, face)

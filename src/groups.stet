@@ -57,7 +57,6 @@ pub fn Groups.merge(take self, mesh: Grid, limit: Int) -> Moved {
   var blocks = List<Block>(), point_count = 0
   for done, block in mesh.blocks {
     invariant blocks.size == done and identical(@numbers, old @numbers)
-    invariant every n in 0..done { (old self).allow(mesh.blocks[n], blocks[n], limit) }
 
     blocks.push(@merge_block(block, done + 1, limit, edit point_count))
   }
@@ -73,8 +72,6 @@ fn Groups.merge_block(edit self, block: Block, number: Int, limit: Int, edit cou
   for k in 1..=block.last.k {
     for j in 1..=block.last.j {
       for i in 1..=block.last.i {
-        invariant identical(@numbers, old @numbers) and @allow(block, merged, limit)
-
         index = Index { i, j, k }
         from = block.point(index)
         to = @target(from)

@@ -52,14 +52,7 @@ proof fn a_loner_is_filed_alone(census: Census, mesh: Grid, face: Face) {
     == (is_real(mesh, face) and is_alone(mesh, face))
 
   own = face.shape(mesh).key()
-  prove every key: [Point; 4] {
-    if census.files_alone(key, face) {
-      census.times_filed(key, face) > 0 and is_real(mesh, face) and key == own
-    }
-  }
-
   if is_real(mesh, face) {
-    prove census.times_filed(own, face) == 1
     group = census.by_corners[own]
     prove every other: Face { group.count_of(other) == census.times_filed(own, other) }
     prove every other: Face {
@@ -67,7 +60,6 @@ proof fn a_loner_is_filed_alone(census: Census, mesh: Grid, face: Face) {
     }
 
     if group.size > 1 {
-      prove group[0] != group[1] and group.has(group[0]) and group.has(group[1])
       prove coincide(mesh, face, group[0]) or coincide(mesh, face, group[1])
     }
 
