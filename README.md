@@ -2,7 +2,7 @@
 
 Finds how the blocks of a structured mesh join, including reversed axes, partial faces and blocks
 that meet themselves. It prints a connection table, and lists the faces that are labeled, collapsed,
-unmatched or multiply claimed.
+unmatched or multiply claimed. It can also find cracks between blocks, and weld them shut.
 
     stet build -o tmp/gridmatch
     tmp/gridmatch examples/wing.xyz --labels examples/wing.labels
@@ -30,9 +30,9 @@ unmatched  1      imax  9:9  1:2  2:3  1
 # 58 outer faces: 10 connected, 47 labeled, 0 collapsed, 1 unmatched, 0 multiply-claimed
 ```
 
-It exits with 0 if the mesh is sound, 1 if any face is unmatched or multiply claimed (as here), 2 if
-an input is refused, and 3 if the output couldn't be written. If its reader goes away, as
-`| head` does, it ends quietly with 141.
+It exits with 0 if the mesh is sound, 1 if any face is unmatched (as here), multiply claimed or
+cracked, 2 if an input or a weld is refused, and 3 if the output couldn't be written. If its reader
+goes away, as `| head` does, it ends quietly with 141.
 
 ## Input
 
@@ -86,12 +86,62 @@ found.**
 A grid of 119 million points, with 17 million outer faces, took 23 s and 5.5 GB. Each line of labels
 takes time for each face that it names, even if an earlier line named it too.
 
+## Finding and welding cracks
+
+Blocks that were rounded separately often miss each other by a unit. `--gap D` names such faces,
+for any whole number D from 1 to 2^63 − 1:
+
+    tmp/gridmatch examples/crack.xyz --labels examples/crack.labels --gap 1
+
+```text
+...
+cracked  1      imax  2:2  1:2  1:2  1      misses block 2 imin by 1
+cracked  2      imin  1:1  1:2  1:2  1      misses block 1 imax by 1
+
+# 12 outer faces: 0 connected, 10 labeled, 0 collapsed, 0 unmatched, 0 multiply-claimed, 2 cracked
+```
+
+- A face is **loose** if it would be unmatched or labeled, and has no neighbor.
+- Two faces' corners can be paired in eight ways that keep the edges. A pairing's **gap** is the
+  largest difference in x, y or z between two corners that it pairs.
+- Two loose faces form a **crack** if a pairing's gap is at most D, their cells lie on opposite
+  sides by each face's normal, and they aren't both `thin`. Any other label doesn't hide a crack.
+- A cracked face's **partner** is the face that gives its least gap, or on a tie the one in the
+  lowest block and side. Rows are gathered by the partner's side, and give their widest gap.
+
+Add `--weld` to print a mended grid in place of the report. Send it to a new file, since the shell
+would empty the old one before it's read:
+
+    tmp/gridmatch examples/crack.xyz --labels examples/crack.labels --gap 1 --weld > tmp/mended.xyz
+
+```text
+gridmatch: points moved: 1
+```
+
+Each cracked face's best pairing links its corners' positions with its partner's. Every point at a
+linked position, in any block, moves to the first point of its group, by block and then k, j and i.
+The exit code is the mended grid's, with the same labels and no `--gap`, so here it's 0. The whole
+weld is refused, with a message that names a face or a point, if:
+
+- a cracked face's gap is tied between two partners or two pairings;
+- a point would move by more than D;
+- a cracked face wouldn't be connected to its partner, as when a label lies on the crack; or
+- any other face that's connected, labeled or collapsed would change its kind.
+
+**Cracks wider than D aren't found. A weld doesn't check the cells' shapes, so D should be well
+below the shortest edge.** If D spans a block, its own two sides can count as a crack.
+
+While D is smaller than the cells, a million loose faces take 2 s and 0.6 GB, or 3 s to weld. A
+larger D takes time for each pair of loose faces within it: 22 s for that million, at three cells.
+The grid of 119 million points, with 4 million cracked faces, took 29 s and 7.6 GB to search, and
+70 s and 11 GB to weld.
+
 ## What's proved, checked and tested
 
 **Proved,** for every run that finishes, of the grid and the labels as they were read:
 
 - Every patch lies on its block's side, and each of its faces is connected, labeled, collapsed or
-  faulty by the table above. That goes for both ends of a connection.
+  faulty by the table above, or cracked. That goes for both ends of a connection.
 - Two faces connect only if the mapping takes each corner of one to a corner of the other that has
   exactly the same coordinates. A step out of one block's indices is a step into the other's.
 - Two faces connect only if their cells lie on opposite sides of them by the rule above, for any
@@ -108,9 +158,20 @@ takes time for each face that it names, even if an earlier line named it too.
 - A face that has an area is never called collapsed, for any 64-bit coordinates. It's faulty if it
   has no label and no neighbor, two labels, two neighbors, or a neighbor and a label that isn't
   thin.
-- Unless output is lost, the whole report is printed, and the exit code is 1 if any outer face is
-  faulty and 0 if none is. If an input is refused, it's 2 and no report is made.
+- Without `--weld`, and unless output is lost, the whole report is printed, and the exit code is 1
+  if any outer face is faulty or cracked and 0 if none is. If an input is refused, it's 2 and no
+  report is made.
 - Each side lies along the axes, and at the end of its block, that its name says.
+
+Proved of cracks and welds:
+
+- A face is in a cracked patch just if it's in a crack by the rules above, however its blocks are
+  turned or mirrored, for any 64-bit coordinates. The patch has the side of each face's partner, and
+  their widest gap. A cracked face's partner is cracked too.
+- `--gap` doesn't change which faces are connected, or by what mapping.
+- A weld keeps the blocks' sizes, and moves only points that lie at a cracked face's corner.
+- A refused weld prints no grid and exits with 2. Otherwise, unless output is lost, the exit code is
+  1 if the mended grid has a faulty face and 0 if it has none.
 
 Proved of the readers:
 
@@ -125,8 +186,16 @@ Proved of the readers:
 here, and a run that failed one would panic, with exit code 101:
 
 - Every outer face is in exactly one patch, counting both ends of each connection. The proofs that
-  no join is missed and of the exit code rely on this check.
+  no join or crack is missed and of the exit code rely on this check.
 - Every point of each connection, both ways, has the coordinates of the point that it's mapped to.
+
+**Checked on every weld,** before anything is printed. These are proved to hold of any weld that
+isn't refused:
+
+- No point moves by more than D.
+- Every cracked face has one best pairing, and is now connected to that partner.
+- Every other face that was connected, labeled or collapsed still is, with the same neighbor and
+  mapping or the same label.
 
 **Only tested:**
 
@@ -136,7 +205,12 @@ here, and a run that failed one would panic, with exit code 101:
 - The report's text: its ranges, transforms and counts, the word for each kind of fault, the notes
   and the order of the rows.
 - That a region that's a rectangle is one patch, or two halves if it's folded onto itself.
+- That `--gap` leaves the connections cut into the same rows, and which options are refused.
+- Where a weld's points go, how many moved, that it's only refused for the reasons above, and its
+  messages.
+- The mended grid's text, and that it reads back the same.
 - The exit codes for lost output, and that a long label doesn't fill memory.
 
 The tests read the report back and compare it face by face with a slow model, on random meshes with
-small and with 64-bit coordinates. They also run the built program on four million points.
+small and with 64-bit coordinates, and do the same for welds. They also run the built program on
+four million points, and on a million loose faces.
