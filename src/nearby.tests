@@ -1,4 +1,3 @@
-import arrays
 import random
 import ./meshes { point }
 
@@ -11,11 +10,13 @@ test "finds what trying every pair finds" (seed: Int, is_huge: Bool) {
   var rng = random.new(seed)
   values = if is_huge { [Int.min_value(), -1, 0, Int.max_value()] } else { [-2, -1, 0, 1] }
   limit = if is_huge { Int.max_value() } else { 1 }
-  quads = List.filled_by(40, _ => Quad {
-    corners: arrays.map(
-      [0; 4],
-      _ => point(values[rng.below(4)], values[rng.below(4)], values[rng.below(3)]),
-    ),
+  quads = List.filled_by(40, _ => {
+    var corners = [point(0, 0, 0); 4]
+    for edit corner in corners {
+      corner = point(values[rng.below(4)], values[rng.below(4)], values[rng.below(3)])
+    }
+
+    Quad { corners }
   })
 
   finder = Finder(quads)
