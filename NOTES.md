@@ -2,7 +2,10 @@
 
 ## Open questions about the spec
 
-None.
+- Should a coordinate with a fraction, such as `0.5` or `1.25E+01`, ever be read? The ticket on
+  `10.0` and `1.0E+01` gives a form that these fit, and says that a word stands for the number that
+  it spells. But SPEC.md has whole-number coordinates, and rule 6 refuses fractions, so they're
+  still refused. Reading them would take a scale, or exact fractions in every rule and in `--weld`.
 
 ## Rules that must always hold
 
@@ -19,13 +22,19 @@ None.
    coordinates.
 8. `--gap` alone never adds, removes or changes a connection.
 9. A weld moves no point by more than D, closes every cracked face, and breaks no connection.
+10. A grid gives the same report, welded grid and exit code, whichever of the accepted forms its
+    coordinates are written in.
+11. A grid of plain whole numbers gives the answer that it gave before the other forms were read.
 
 ## Other rules
 
 - A grid is multi-block Plot3D text, labels are in a second file, and the table uses CGNS's ranges
   and transforms.
-- These forms of Plot3D are refused: `1.0` or `1.0E+00` for a whole number, Fortran's `4*0`, and a
-  single block with no count.
+- These forms of Plot3D are refused: `2.0` or `2.0E+00` for the block count or a size, Fortran's
+  `4*0`, and a single block with no count.
+- A coordinate may have any number of digits, in its exponent too. Zero is 0 whatever its exponent.
+- A coordinate that's malformed, fractional or too large gets the same message.
+- A whole number after the last coordinate is one too many, whichever form it's in.
 - A label on a join makes both faces multiply claimed, unless both have a label that's `thin`.
 - A face is collapsed if its corners lie on one line or point, or two opposite corners are the same
   point. A triangle, such as a face beside a polar axis, isn't, and connects like any other face.
