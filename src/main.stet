@@ -14,6 +14,7 @@ import ./welding
 
 // Finds how the blocks of a mesh join, and lists the outer faces that don't.
 // GRID is multi-block Plot3D text with whole-number coordinates, or - for standard input.
+// A coordinate may be written as 10, 10.0, 1.0E+01 or 0.1D+02.
 // Exits with 0 if the mesh is sound, 1 if it has faults, and 2 if an input or a weld is refused.
 data Options {
   grid: cli.FileOrDash,

@@ -702,3 +702,154 @@ test "says which face a weld would change" with scenarios {
   reason = "block 3 jmin 1:2 1:1 1:2 would change from labeled (wall) to collapsed"
   expect_no_weld(meshes.bridged(), 1, "wall 3 jmin", reason)
 }
+
+// The start of a file of two blocks, whose first is bar(0, 10).
+const first_of_two =
+  "2\n2 2 2\n2 2 2\n0 10 0 10 0 10 0 10\n0 0 10 10 0 0 10 10\n0 0 0 0 10 10 10 10\n"
+
+// A bar's y and z, each with a decimal point.
+const decimal_ends = "0.0 0.0 10.0 10.0 0.0 0.0 10.0 10.0\n0.0 0.0 0.0 0.0 10.0 10.0 10.0 10.0\n"
+
+fn run_on_text(grid_text: Str, options: Str, label_text: Str) -> CommandResult {
+  write_file("grid", grid_text)
+  run_with(options, label_text)
+}
+
+test "a block with decimal points joins one without" with scenarios {
+  expected = """
+    #          block  side  i    j    k    faces  donor  side  i    j    k    transform
+    connected  1      imax  2:2  1:2  1:2  1      2      imin  1:1  1:2  1:2  +i +j +k
+    connected  2      imin  1:1  1:2  1:2  1      1      imax  2:2  1:2  1:2  +i +j +k
+
+    #        block  side  i    j    k    faces  note
+    labeled  1      imin  1:1  1:2  1:2  1      far
+    labeled  1      jmin  1:2  1:1  1:2  1      far
+    labeled  1      jmax  1:2  2:2  1:2  1      far
+    labeled  1      kmin  1:2  1:2  1:1  1      far
+    labeled  1      kmax  1:2  1:2  2:2  1      far
+    labeled  2      imax  2:2  1:2  1:2  1      far
+    labeled  2      jmin  1:2  1:1  1:2  1      far
+    labeled  2      jmax  1:2  2:2  1:2  1      far
+    labeled  2      kmin  1:2  1:2  1:1  1      far
+    labeled  2      kmax  1:2  1:2  2:2  1      far
+
+    # 12 outer faces: 2 connected, 10 labeled, 0 collapsed, 0 unmatched, 0 multiply-claimed
+
+    """
+  text = first_of_two + "10.0 20.0 10.0 20.0 10.0 20.0 10.0 20.0\n" + decimal_ends
+  with_grid([], () => {
+    expect run_on_text(text, "", far_but(1, :imax) + far_but(2, :imin))
+      == CommandResult { exit_code: 0, stdout: expected }
+  })
+}
+
+test "one file may mix the forms of its coordinates" with scenarios {
+  text = """
+    2
+    2 2 2
+    2 2 2
+    0.000000E+00 1.000000E+01 0.000000E+00 1.000000E+01 0.000000E+00 1.000000E+01 0.000000E+00 1.000000E+01
+    0 0 10 10 0 0 10 10
+    -1.200000E+02 -1.200000E+02 -1.200000E+02 -1.200000E+02 0 0 0 0
+    10. +10.00 2e1 20 .1E2 1d1 0.2000000D+02 200e-1
+    100e-1 -0.0 10 0. 0.1000000D+02 .0 1E+001 0e5
+    -120 -120.0 -.12d3 -12E1 -0.0 0.0 +0 0.000000E+00
+
+    """
+  expected = """
+    #          block  side  i    j    k    faces  donor  side  i    j    k    transform
+    connected  1      imax  2:2  1:2  1:2  1      2      jmin  2:1  1:1  1:2  +j -i +k
+    connected  2      jmin  1:2  1:1  1:2  1      1      imax  2:2  2:1  1:2  -j +i +k
+
+    #        block  side  i    j    k    faces  note
+    labeled  1      imin  1:1  1:2  1:2  1      far
+    labeled  1      jmin  1:2  1:1  1:2  1      far
+    labeled  1      jmax  1:2  2:2  1:2  1      far
+    labeled  1      kmin  1:2  1:2  1:1  1      far
+    labeled  1      kmax  1:2  1:2  2:2  1      far
+    labeled  2      imin  1:1  1:2  1:2  1      far
+    labeled  2      imax  2:2  1:2  1:2  1      far
+    labeled  2      jmax  1:2  2:2  1:2  1      far
+    labeled  2      kmin  1:2  1:2  1:1  1      far
+    labeled  2      kmax  1:2  1:2  2:2  1      far
+
+    # 12 outer faces: 2 connected, 10 labeled, 0 collapsed, 0 unmatched, 0 multiply-claimed
+
+    """
+  with_grid([], () => {
+    expect run_on_text(text, "", far_but(1, :imax) + far_but(2, :jmin))
+      == CommandResult { exit_code: 0, stdout: expected }
+  })
+}
+
+test "a crack is found among coordinates with exponents" with scenarios {
+  expected = """
+    #        block  side  i    j    k    faces  note
+    labeled  1      imin  1:1  1:2  1:2  1      far
+    labeled  1      jmin  1:2  1:1  1:2  1      far
+    labeled  1      jmax  1:2  2:2  1:2  1      far
+    labeled  1      kmin  1:2  1:2  1:1  1      far
+    labeled  1      kmax  1:2  1:2  2:2  1      far
+    labeled  2      imax  2:2  1:2  1:2  1      far
+    labeled  2      jmin  1:2  1:1  1:2  1      far
+    labeled  2      jmax  1:2  2:2  1:2  1      far
+    labeled  2      kmin  1:2  1:2  1:1  1      far
+    labeled  2      kmax  1:2  1:2  2:2  1      far
+    cracked  1      imax  2:2  1:2  1:2  1      misses block 2 imin by 1
+    cracked  2      imin  1:1  1:2  1:2  1      misses block 1 imax by 1
+
+    # 12 outer faces: 0 connected, 10 labeled, 0 collapsed, 0 unmatched, 0 multiply-claimed, 2 cracked
+
+    """
+  x = "1.1E+01 2.0E+01 1.0E+01 2.0E+01 1.0E+01 2.0E+01 1.0E+01 2.0E+01\n"
+  with_grid([], () => {
+    expect run_on_text(
+      first_of_two + x + decimal_ends,
+      "--gap 1",
+      far_but(1, :imax) + far_but(2, :imin),
+    ) == CommandResult { exit_code: 1, stdout: expected }
+  })
+}
+
+test "a weld prints plain numbers, and a point that's only respelled hasn't moved" with scenarios {
+  ends = "0 0\n10 10\n".repeat(2) + "0 0\n0 0\n10 10\n10 10\n"
+  expected =
+    "2\n2 2 2\n2 2 2\n" + "0 10\n".repeat(4) + ends + "10 1000000000000000000\n".repeat(4) + ends
+  x = "1.1E+01 1.0D+18 1.0E+01 1.0D+18 1.0E+01 1.0D+18 1.0E+01 1.0D+18\n"
+  with_grid([], () => {
+    write_file("labels", far_but(1, :imax) + far_but(2, :imin))
+    expect run_command("- --labels labels --gap 1 --weld", input: first_of_two + x + decimal_ends)
+      == CommandResult { exit_code: 0, stdout: expected, stderr: "gridmatch: points moved: 1\n" }
+  })
+}
+
+test "a word that isn't an accepted coordinate is refused with its line" with scenarios {
+  (before, word, after) = each(
+    ("10.0 10.0 0.0 0.0 10.0", "1.0E+", ""),
+    ("", "1.0E+01-1.0E+01", "0.0 0.0 10.0 10.0"),
+    ("10.0 10.0 0.0 0.0 10.0", "1.0E+19", ""),
+    ("10.0 10.0 0.0 0.0 10.0", "1.05E+01", ""),
+  )
+
+  text = """
+    1
+    2 2 2
+    0.0 10.0 0.0 10.0 0.0 10.0 0.0 10.0
+    0.0 0.0 {before} {word} {after}
+    0.0 0.0 0.0 0.0 10.0 10.0 10.0 10.0
+
+    """
+  with_grid([], () => {
+    expect run_on_text(text, each("", "--gap 1 --weld"), "")
+      == refused("grid:4: \"{word}\" isn't a whole number that fits in 64 bits")
+  })
+}
+
+test "a size or a label can't have a decimal point" with scenarios {
+  with_grid([cube(0)], () => {
+    expect run_labeled(each("wall 1.0 imin", "wall 1 imin 1:1 1:2.0 1:2"))
+      is CommandResult { exit_code: 2, stdout: "", .. }
+    expect run_on_text("1\n2 2.0 2\n" + "0.0 10.0 ".repeat(4) + "\n" + decimal_ends, "", "")
+      == refused(`grid:2: "2.0" isn't a whole number that fits in 64 bits`)
+  })
+}

@@ -3,6 +3,7 @@
 import ./grid { Block, Grid }
 import ./indices { Index }
 import ./input { Invalid }
+import ./numerals { whole_value }
 
 pub type Reader {
   line: Int = 0,
@@ -38,6 +39,8 @@ spec fn Reader.numbers_read(self) -> [Int] {
   [count] + size_numbers(@sizes) + coordinates(@blocks) + @numbers
 }
 
+spec fn Reader.header_size(self) -> Int { 1 + 3 * (@block_count else 0) }
+
 pub fn Reader.new() -> Reader {
   claim result.numbers_read().is_empty()
 
@@ -50,11 +53,19 @@ pub fn Reader.add_line(edit self, line: [u8]) {
   // Every word is a whole number, and is kept exactly.
   spec words = input.without_comment(line).word_list()
   claim if succeeds {
-    every word in words { parsed_int(word) is not none }
+    every word in words { whole_value(word) is not none }
   }
 
   claim if succeeds {
-    @numbers_read() == (old self).numbers_read() + words.map(word => parsed_int(word) else 0)
+    @numbers_read() == (old self).numbers_read() + words.map(word => whole_value(word) else 0)
+  }
+
+  // The block count and the sizes have no point or exponent.
+  spec count_before = (old self).numbers_read().size
+  claim if succeeds {
+    every n, word in words {
+      if count_before + n < @header_size() { parsed_int(word) is not none }
+    }
   }
 
   @line += 1
@@ -62,11 +73,12 @@ pub fn Reader.add_line(edit self, line: [u8]) {
   for word in input.without_comment(line).words() {
     invariant 0 <= done <= words.size and _rest.remaining() == words[done..]
     invariant @numbers_read()
-      == (old self).numbers_read() + words[..done].map(earlier => parsed_int(earlier) else 0)
+      == (old self).numbers_read() + words[..done].map(earlier => whole_value(earlier) else 0)
 
     spec done += 1
-    number = word.to_int()
-      else fail @invalid("{input.quoted(word)} isn't a whole number that fits in 64 bits")
+    parsed = if @is_in_header() { word.to_int() } else { numerals.parse(word) }
+    number =
+      parsed else fail @invalid("{input.quoted(word)} isn't a whole number that fits in 64 bits")
 
     if @is_complete() {
       fail @invalid("there are more numbers than the blocks' sizes call for")
@@ -92,6 +104,8 @@ pub fn Reader.finish(take self) -> Grid {
 
   fail Invalid { line: none, message }
 }
+
+fn Reader.is_in_header(self) -> Bool { @block_count != @sizes.size }
 
 fn Reader.is_complete(self) -> Bool { @block_count == @blocks.size }
 

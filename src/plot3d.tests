@@ -27,8 +27,20 @@ test "blocks of different sizes read back" (x: Int) {
 }
 
 test "a number is never rounded" {
-  word = each("0.5", "1.0", "1e3", "x", "-", "1,", "9223372036854775808")
+  word = each("0.5", "1.01", "1e-3", "x", "-", "1,", "9223372036854775808", "1.0E+19")
   expect refusal("1\n2 2 2\n{word}") == (3, "\"{word}\" isn't a whole number that fits in 64 bits")
+}
+
+test "a coordinate may have a point or an exponent, even on a line of the header" {
+  expect read_grid(cube.replace("0 1 ", "-0.0 1.0 ").replace("-3", "-.3D1")) == read_grid(cube)
+  expect read_grid("1 2 2 2 1e3" + " 0".repeat(23)).block(1).point(at(1, 1, 1)) == point(1000, 0, 0)
+  expect refusal(cube + "1.0") == (6, "there are more numbers than the blocks' sizes call for")
+}
+
+test "the block count and the sizes have no point or exponent" {
+  word = each("2.0", "2.", "2e0", "0.2D+01")
+  header = "2 ".repeat(each(0..7)) + word
+  expect refusal(header) == (1, "\"{word}\" isn't a whole number that fits in 64 bits")
 }
 
 test "a long word is cut short in the message" {
