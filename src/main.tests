@@ -853,3 +853,39 @@ test "a size or a label can't have a decimal point" with scenarios {
       == refused(`grid:2: "2.0" isn't a whole number that fits in 64 bits`)
   })
 }
+
+// Writes a number in one of the accepted forms, with its point anywhere among its padded digits.
+fn respelled(number: Int, edit rng: random.Rng) -> Text {
+  sign = if number < 0 { "-" } else { ["", "+"][rng.below(2)] }
+  padding = rng.below(25)
+  digits = "0".repeat(rng.below(3)) + "{number}".trim_prefix("-") + "0".repeat(padding)
+  at = rng.below(digits.size + 1)
+  dot = if at == digits.size and rng.below(2) == 0 { "" } else { "." }
+  mantissa = "{sign}{digits[..at]}{dot}{digits[at..]}"
+
+  exponent = digits.size - padding - at
+  if exponent == 0 and rng.below(2) == 0 { return mantissa }
+  mark = ["E", "e", "D", "d"][rng.below(4)]
+  exponent_sign = if exponent < 0 { "-" } else { ["", "+"][rng.below(2)] }
+  "{mantissa}{mark}{exponent_sign}{exponent.abs().zero_pad(rng.below(4))}"
+}
+
+test "the form of the coordinates changes no report, weld or exit code" (far: Int, seed: Int)
+    with scenarios {
+  set_time_limit(120s)
+  var rng = random.new(seed)
+
+  // The block that reaches to `far` is thicker than the gap, so that the weld isn't refused.
+  long = meshes.brick(point(far, 50, 50), point(if far < 0 { 10 } else { -10 }, 60, 60))
+  blocks = rounded_apart() + [bar(-10, 0), long]
+  header = as_plot3d(Grid { blocks }).lines()[..=blocks.size].join("\n")
+  words = blocks.flat_map(block => block.coordinates).map(number => respelled(number, edit rng))
+  with_grid(blocks, () => {
+    write_file("respelled", "{header}\n{words.join(" ")}")
+    for options in ["", "--gap 3", "--gap 3 --weld"] {
+      plain = run_command("grid {options}")
+      expect plain.exit_code == 1
+      expect run_command("respelled {options}") == plain
+    }
+  })
+}

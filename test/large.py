@@ -14,7 +14,7 @@ def box(x, y, z, order=(0, 1, 2)):
     return [x, y, z], order
 
 
-def write_grid(blocks):
+def write_grid(blocks, form=""):
     with open("grid.xyz", "w") as out:
         print(len(blocks), file=out)
         for spans, order in blocks:
@@ -24,7 +24,7 @@ def write_grid(blocks):
             for axis in range(3):
                 place = order.index(axis)
                 repeats = [1, sizes[0], sizes[0] * sizes[1]][place]
-                run = "".join(f"{value} " * repeats for value in spans[axis]) + "\n"
+                run = "".join(f"{value:{form}} " * repeats for value in spans[axis]) + "\n"
                 out.write(run * [sizes[1] * sizes[2], sizes[2], 1][place])
 
 
@@ -38,9 +38,9 @@ def run(name, labels, options):
     return result
 
 
-def check(name, blocks, *expected, gap=None):
-    write_grid(blocks)
-    check_report(name, *expected, gap=gap)
+def check(name, blocks, *expected, gap=None, form=""):
+    write_grid(blocks, form)
+    return check_report(name, *expected, gap=gap)
 
 
 def check_report(name, labels, exit_code, connections, counts, gap=None):
@@ -53,9 +53,10 @@ def check_report(name, labels, exit_code, connections, counts, gap=None):
     kinds += ["cracked"] if gap else []
     totals = ", ".join(f"{counts.get(kind, 0)} {kind}" for kind in kinds)
     assert lines[-1] == f"# {sum(counts.values())} outer faces: {totals}", lines[-1]
+    return result.stdout
 
 
-def check_lattice(name, count, cells):
+def check_lattice(name, count, cells, form=""):
     """A cube of count^3 blocks, each with cells^3 cells, that are turned in all 48 ways."""
     turns = itertools.cycle(
         itertools.product(itertools.permutations(range(3)), itertools.product([1, -1], repeat=3))
@@ -66,10 +67,11 @@ def check_lattice(name, count, cells):
         blocks.append(box(*spans, order))
     joins = 3 * count**2 * (count - 1)
     counts = {"connected": 2 * joins * cells**2, "unmatched": 6 * (count * cells) ** 2}
-    check(name, blocks, [], 1, joins, counts)
+    return check(name, blocks, [], 1, joins, counts, form=form)
 
 
-check_lattice("large blocks", 4 * SCALE, 40)
+plain = check_lattice("large blocks", 4 * SCALE, 40)
+assert check_lattice("the same, written as 1.000000E+01", 4 * SCALE, 40, form="E") == plain
 check_lattice("many blocks", 25 * SCALE, 1)
 
 copies = 20_000 * SCALE
