@@ -1,5 +1,6 @@
 // Reads a whole number that may be written with a decimal point or an exponent, as in 10.0, 1.0E+01
 // or 0.1D+02. It works on the digits, since a float would round them.
+part proofs/numerals
 
 // The number that a word spells, however large. It's none if the word is malformed or has a
 // fraction.
@@ -33,11 +34,20 @@ pub fn parse(word: [u8]) -> Int? {
     result is not none
   }
 
+  prove if parsed_int(word) is not none { whole_value(word) == parsed_int(word) } by {
+    plain_number_keeps_its_value(word)
+  }
+
   // A plain whole number is much quicker to read.
   word.to_int() else parse_any_form(word)
 }
 
 fn parse_any_form(word: [u8]) -> Int? {
+  claim if result is some(number) { whole_value(word) == number }
+  claim if whole_value(word) is some(number) and Int.min_value() <= number <= Int.max_value() {
+    result is not none
+  }
+
   unsigned = without_sign(word)
   mark = unsigned.find_in_or_end(exponent_marks)
   exponent = if mark == unsigned.size { "0".bytes } else { unsigned[mark + 1..] }
@@ -51,8 +61,23 @@ fn parse_any_form(word: [u8]) -> Int? {
 
 // The value of digits that have a point after the first `point` of them, and then an exponent.
 fn magnitude_of(digits: [u8], point: Size, exponent: [u8]) -> i128? {
+  proved require point <= digits.size, parsed_int(exponent) is not none
+  proved require every digit in digits { '0' <= digit <= '9' }
+
+  spec power = (parsed_int(exponent) else 0) + point - digits.size
+  spec exact = scaled(value_of_digits(digits, 10), power)
+  claim if result is some(magnitude) { exact == magnitude }
+  claim if exact is some(magnitude) and magnitude <= 1 << 63 { result is not none }
+
   significant = digits.trim_end_chars("0")
+  proof zeros_move_to_exponent(digits, significant.size, power)
   if significant.is_empty() { return 0 }
+
+  prove '1' <= significant[significant.size - 1] <= '9'
+  proof scaling_significant_digits(
+    value_of_digits(significant, 10),
+    power + digits.size - significant.size,
+  )
 
   // No word has digits enough to make up for an exponent that's beyond 64 bits.
   zeros = try (try exponent.to_int()).checked_add(point - significant.size)

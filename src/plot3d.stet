@@ -27,6 +27,17 @@ pub type Reader {
 
 spec fn size_numbers(sizes: [Index]) -> [Int] { sizes.flat_map(size => [size.i, size.j, size.k]) }
 
+proof fn three_numbers_each(sizes: [Index]) {
+  claim size_numbers(sizes).size == 3 * sizes.size
+
+  if sizes.last() is some(last) {
+    earlier = sizes[..sizes.size - 1]
+    three_numbers_each(earlier)
+    prove sizes == earlier + [last]
+    prove size_numbers(earlier + [last]) == size_numbers(earlier) + [last.i, last.j, last.k]
+  }
+}
+
 spec fn coordinates(blocks: [Block]) -> [Int] { blocks.flat_map(block => block.coordinates) }
 
 // The numbers of the one file that describes a grid.
@@ -74,7 +85,13 @@ pub fn Reader.add_line(edit self, line: [u8]) {
     invariant 0 <= done <= words.size and _rest.remaining() == words[done..]
     invariant @numbers_read()
       == (old self).numbers_read() + words[..done].map(earlier => whole_value(earlier) else 0)
+    invariant every n in 0..done { whole_value(words[n]) is not none }
+    invariant every n in 0..done {
+      if count_before + n < @header_size() { parsed_int(words[n]) is not none }
+    }
 
+    proof three_numbers_each(@sizes)
+    prove @is_in_header() or count_before + done >= @header_size()
     spec done += 1
     parsed = if @is_in_header() { word.to_int() } else { numerals.parse(word) }
     number =
