@@ -25,6 +25,12 @@ spec fn scaled(number: Int, exponent: Int) -> Int? {
   if number % divisor == 0 { number / divisor } else { none }
 }
 
+// A plain whole number means what it would if there were no other forms.
+pub proof fn plain_number_keeps_its_value(word: [u8]) {
+  require parsed_int(word) is not none
+  claim whole_value(word) == parsed_int(word)
+}
+
 const exponent_marks = ascii_set("EeDd")
 
 pub fn parse(word: [u8]) -> Int? {
@@ -32,10 +38,6 @@ pub fn parse(word: [u8]) -> Int? {
   claim if result is some(number) { whole_value(word) == number }
   claim if whole_value(word) is some(number) and Int.min_value() <= number <= Int.max_value() {
     result is not none
-  }
-
-  prove if parsed_int(word) is not none { whole_value(word) == parsed_int(word) } by {
-    plain_number_keeps_its_value(word)
   }
 
   // A plain whole number is much quicker to read.
@@ -73,7 +75,6 @@ fn magnitude_of(digits: [u8], point: Size, exponent: [u8]) -> i128? {
   proof zeros_move_to_exponent(digits, significant.size, power)
   if significant.is_empty() { return 0 }
 
-  prove '1' <= significant[significant.size - 1] <= '9'
   proof scaling_significant_digits(
     value_of_digits(significant, 10),
     power + digits.size - significant.size,

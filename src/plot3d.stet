@@ -30,12 +30,7 @@ spec fn size_numbers(sizes: [Index]) -> [Int] { sizes.flat_map(size => [size.i, 
 proof fn three_numbers_each(sizes: [Index]) {
   claim size_numbers(sizes).size == 3 * sizes.size
 
-  if sizes.last() is some(last) {
-    earlier = sizes[..sizes.size - 1]
-    three_numbers_each(earlier)
-    prove sizes == earlier + [last]
-    prove size_numbers(earlier + [last]) == size_numbers(earlier) + [last.i, last.j, last.k]
-  }
+  if not sizes.is_empty() { three_numbers_each(sizes[..sizes.size - 1]) }
 }
 
 spec fn coordinates(blocks: [Block]) -> [Int] { blocks.flat_map(block => block.coordinates) }
