@@ -40,6 +40,18 @@ goes away, as `| head` does, it ends quietly with 141.
 then each block's three sizes, and then for each block every x, every y and every z, with i changing
 fastest. Coordinates are 64-bit whole numbers, and there's no IBLANK. Each size is at least 2.
 
+**A coordinate** may be written as Fortran and grid generators write it. It has these parts, in
+order, with no spaces:
+
+- an optional `+` or `-`;
+- one or more digits, with at most one decimal point before, among or after them;
+- an optional exponent: `E`, `e`, `D` or `d`, an optional sign, and one or more digits.
+
+So `10`, `10.`, `+10.00`, `.1E2`, `1d1`, `100e-1` and `1.000000E+01` are the same coordinate, `-0.0`
+is 0, and one file may mix the forms. **Its value still has to be whole:** nothing is rounded, so
+`0.5` and `1.25E+01` are refused, as is `1.0E+19`, which doesn't fit in 64 bits. The block count,
+the sizes, the labels' numbers and `--gap` have no point or exponent.
+
 **Labels** are optional, and have a line each: `NAME BLOCK SIDE [I:I J:J K:K] [thin]`. A side is
 imin, imax, jmin, jmax, kmin or kmax. The ranges are written as in the report, so you can copy them
 from an unmatched row, and without them the label covers the whole side. For a wall with no
@@ -84,7 +96,8 @@ wall. Blocks may be right- or left-handed. **Cells that overlap without sharing 
 found.**
 
 A grid of 119 million points, with 17 million outer faces, took 23 s and 5.5 GB. Each line of labels
-takes time for each face that it names, even if an earlier line named it too.
+takes time for each face that it names, even if an earlier line named it too. Four million points
+take 0.7 s as plain numbers, and 1.4 s in the form `1.000000E+01`.
 
 ## Finding and welding cracks
 
@@ -120,6 +133,7 @@ gridmatch: points moved: 1
 
 Each cracked face's best pairing links its corners' positions with its partner's. Every point at a
 linked position, in any block, moves to the first point of its group, by block and then k, j and i.
+The mended grid is printed in plain whole numbers, and a point that's only respelled hasn't moved.
 The exit code is the mended grid's, with the same labels and no `--gap`, so here it's 0. The whole
 weld is refused, with a message that names a face or a point, if:
 
@@ -175,8 +189,12 @@ Proved of cracks and welds:
 
 Proved of the readers:
 
-- A grid is accepted only if every word is a whole number, and the grid holds exactly those numbers,
-  with none left over or made up. A point's coordinates are where Plot3D's layout puts them.
+- A grid is accepted only if every word spells a whole number, and the grid holds exactly those
+  numbers, with none left over or made up. A point's coordinates are where Plot3D's layout puts
+  them. The block count and the sizes have no point or exponent.
+- The parser of coordinates takes a word just if it's in a form above and spells a whole number that
+  fits in 64 bits, and gives exactly that number, however many digits the word has. A plain whole
+  number has its usual value.
 - A label's line is accepted only if it names at least one face, and only outer faces of the grid.
 - Every line of labels is applied, with its name, block, side, ranges and `thin` as they're written.
   A face is unlabeled just if no line names it, and has one label just if all that do agree.
@@ -200,6 +218,7 @@ isn't refused:
 **Only tested:**
 
 - That a run finishes: that valid input is accepted, and that the checks above pass.
+- That respelling a grid's coordinates changes no report, weld or exit code.
 - That the files that are read are the ones named, and that splitting them loses no line or word.
 - That byte-order marks are skipped, and which names are refused.
 - The report's text: its ranges, transforms and counts, the word for each kind of fault, the notes
@@ -213,4 +232,4 @@ isn't refused:
 
 The tests read the report back and compare it face by face with a slow model, on random meshes with
 small and with 64-bit coordinates, and do the same for welds. They also run the built program on
-four million points, and on a million loose faces.
+four million points, both plain and with exponents, and on a million loose faces.
