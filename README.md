@@ -152,7 +152,12 @@ The grid of 119 million points, with 4 million cracked faces, took 29 s and 7.6 
 
 ## What's proved, checked and tested
 
-**Proved,** for every run that finishes, of the grid and the labels as they were read:
+The proofs cover what the program finds, in every run that finishes, from the grid and the labels as
+they were read. **Writing that out, as the report's rows or as a mended grid, is only tested.**
+
+A patch is the rectangle of faces in one row, and a faulty face is unmatched or multiply claimed.
+
+**Proved of faces and connections:**
 
 - Every patch lies on its block's side, and each of its faces is connected, labeled, collapsed or
   faulty by the table above, or cracked. That goes for both ends of a connection.
@@ -161,40 +166,40 @@ The grid of 119 million points, with 4 million cracked faces, took 29 s and 7.6 
 - Two faces connect only if their cells lie on opposite sides of them by the rule above, for any
   64-bit coordinates. The same goes for a thin wall whose edges agree, and the rule gives the same
   answer from either face.
-- If a face has an area and lies in a plane, the rule agrees with that plane, for cells that
-  neither cross it nor lie flat in it: on the same side they overlap, and if not they're opposite.
-- No true join is missed. Two faces with the same corners and edges, whose cells lie on opposite
-  sides, that aren't collapsed and that no label or third face claims, are in a connection, however
-  their blocks are turned or mirrored.
+- That rule is right for a face that has an area and lies in a plane: two cells on one side of the
+  plane overlap, and cells on different sides are opposite. This leaves out a cell that crosses the
+  plane or lies flat in it.
+- No join is missed. Two faces that the table above calls connected are in a connection, however
+  their blocks are turned or mirrored. A triangle counts as four corners with one doubled, so two
+  triangles join only if they double the same corner.
 - The neighbor connects back by the inverse mapping, and by no other. Following a connection there
-  and back returns the same indices, and takes the indices of its patch, and no others, into the
-  donor's range.
+  and back returns the same indices. A connection takes its patch's indices, and no others, into
+  the donor's range.
 - A face that has an area is never called collapsed, for any 64-bit coordinates. It's faulty if it
   has no label and no neighbor, two labels, two neighbors, or a neighbor and a label that isn't
   thin.
-- Without `--weld`, and unless output is lost, the whole report is printed, and the exit code is 1
-  if any outer face is faulty or cracked and 0 if none is. If an input is refused, it's 2 and no
-  report is made.
-- Each side lies along the axes, and at the end of its block, that its name says.
+- Without `--weld`, and unless output is lost, the exit code is 1 if any outer face is faulty or
+  cracked and 0 if none is. If an input is refused, it's 2 and no report is made.
+- Each side is where its name says: imax is at its block's last i, and so on.
 
-Proved of cracks and welds:
+**Proved of cracks and welds:**
 
 - A face is in a cracked patch just if it's in a crack by the rules above, however its blocks are
-  turned or mirrored, for any 64-bit coordinates. The patch has the side of each face's partner, and
-  their widest gap. A cracked face's partner is cracked too.
+  turned or mirrored, for any 64-bit coordinates. The patch names the block and side of its faces'
+  partners, and gives their widest gap. A cracked face's partner is cracked too.
 - `--gap` doesn't change which faces are connected, or by what mapping.
 - A weld keeps the blocks' sizes, and moves only points that lie at a cracked face's corner.
 - A refused weld prints no grid and exits with 2. Otherwise, unless output is lost, the exit code is
   1 if the mended grid has a faulty face and 0 if it has none.
 
-Proved of the readers:
+**Proved of the readers,** once a file has been split into lines and words:
 
 - A grid is accepted only if every word spells a whole number, and the grid holds exactly those
   numbers, with none left over or made up. A point's coordinates are where Plot3D's layout puts
   them. The block count and the sizes have no point or exponent.
-- The parser of coordinates takes a word just if it's in a form above and spells a whole number that
-  fits in 64 bits, and gives exactly that number, however many digits the word has. A plain whole
-  number has its usual value.
+- A word counts as a coordinate just if it's in a form above and spells a whole number that fits in
+  64 bits. It's read as exactly that number, however many digits it has. A plain whole number has
+  its usual value.
 - A label's line is accepted only if it names at least one face, and only outer faces of the grid.
 - Every line of labels is applied, with its name, block, side, ranges and `thin` as they're written.
   A face is unlabeled just if no line names it, and has one label just if all that do agree.
@@ -221,8 +226,8 @@ isn't refused:
 - That respelling a grid's coordinates changes no report, weld or exit code.
 - That the files that are read are the ones named, and that splitting them loses no line or word.
 - That byte-order marks are skipped, and which names are refused.
-- The report's text: its ranges, transforms and counts, the word for each kind of fault, the notes
-  and the order of the rows.
+- The report's text: that every patch gets its row, the ranges, transforms and counts, the word for
+  each kind of face, the notes and the order of the rows.
 - That a region that's a rectangle is one patch, or two halves if it's folded onto itself.
 - That `--gap` leaves the connections cut into the same rows, and which options are refused.
 - Where a weld's points go, how many moved, that it's only refused for the reasons above, and its
