@@ -52,3 +52,53 @@ Each of these was seen. They follow the rules as they're written, but could hurt
 - Four million points on one line or with CR endings, 100,000 cracked blocks, 50,000 copies of a
   block, 100,000 wedges around an axis and 490,000 lines of labels. Each took under 4 s. The grid of
   119 million points wasn't run again.
+
+## 2027-01-07, of a5874c5
+
+A second look at the same code, where the review above didn't go. No new bug was found, and no
+panic. The slip in the help is still there.
+
+### For the owner to decide
+
+Each of these was seen. They follow the rules as they're written, but could hurt a user.
+
+1. **A label file that's cut short can hide a hole.** Take a block of 3 x 2 x 2 points with five
+   sides labeled, and `wing 1 jmin 1:2 1:1 1:2` as the last line. One face is unmatched, and it
+   exits with 1. Cut the file after `jmin`, and the label covers the whole side, so it exits with 0.
+   As with a cut grid, the only sign is a missing line ending.
+2. **A 2D mesh that's extruded by one unit can't use `--gap`.** A labeled block with x and y = 0,
+   100 and z = 0, 1 is sound, but even `--gap 1` calls its own kmin and kmax cracked. Add a block at
+   x = 101, 200, and the weld of that true crack is refused as "tied between two pairings", even if
+   the k sides are `thin`. README.md says to keep D well below the shortest edge, but no D is. The
+   user has to scale z first, and nothing says so.
+3. **A sharp trailing edge counts as a crack, and stops every weld.** Two labeled walls that run
+   from y = 1 and y = -1 at x = 0 to y = 0 at x = 100 are cracked with `--gap 2`, though no edge is
+   shorter than 99. `--weld` then exits with 2. Ending both labels with `thin` gets past it, but
+   the message doesn't say so.
+4. **A weld can leave a new crack, and exit with 0.** Blocks 1 and 2 have x = 0, 10 and x = 11, 20,
+   with y = 0, 10. Block 3 has x = 9, 20 and y = 10, 20. Every side is labeled but the two at the
+   crack. `--gap 1 --weld` exits with 0, and `--gap 1` on its output exits with 1, since block 2's
+   jmax is now within 1 of block 3's jmin.
+5. **A weld can remove a fault by collapsing it.** Block 1 has x = 0, 10 and y = 0, 1, 20, block 2
+   has x = 10, 20 and y = 0, 0, 20, and the outer sides are labeled. Block 1's narrow face of imax
+   is unmatched. `--gap 1 --weld` shrinks it to a line, and exits with 0 and `points moved: 2`.
+6. **Two different labels can be printed as the same name.** A name may have the invisible mark
+   U+200E, as pasted text can, but the report leaves it out. Label a face `wall` with it and
+   without it, and the note is `is labeled both wall and wall`. U+2066 is printed as U+FFFD.
+
+### What was tried
+
+- A side that meets itself: every way to join two of its rectangles, or to fold one by a mirror or
+  a half turn, on five sizes of side up to 6 x 5 faces. In all 38,280 grids, each connection mapped
+  every point correctly. The 29,181 that made just the intended join had one pair of rows.
+- The build from before the last ticket, on 8,000 damaged copies of the examples. The 2,590 that it
+  accepts give the same output today. Four million plain points take 0.15 s then and 0.16 s now.
+- 119 million points: plain (22 s, 5.5 GB), with exponents on a single line of 4.6 GB (44 s), and
+  cracked, welded and piped back in (95 s, 11.5 GB for the weld). The counts were right each time.
+- O-grids around an airfoil, a stretched boundary layer, a rounded polar axis, coordinates that are
+  multiples of 2^32 or 2^52, and a word of 100 million digits. None took over 3 s.
+- The line numbers of 8,000 mistakes in grids and labels, among mixed line endings and comments.
+  The example grid cut at every byte, and 14 odd label names.
+- Named and non-blocking pipes, input that comes a byte at a time, a file that's replaced or emptied
+  while it's read, a limit on the output's size, signals during a weld, a file name that isn't
+  UTF-8, and odd values for `--weld` and `--gap`.
