@@ -703,6 +703,65 @@ test "says which face a weld would change" with scenarios {
   expect_no_weld(meshes.bridged(), 1, "wall 3 jmin", reason)
 }
 
+// Two blocks of `size` by `size` points across, that meet at x = 10. The second's first cells are
+// one unit thick, and the first reaches through them at the point whose j and k are both `bulge`.
+fn bulging(size: Int, bulge: Int) -> List<Block> {
+  var first = meshes.block(meshes.at(2, size, size), (i, j, k) => {
+    point(10 * i - 10, 10 * j - 10, 10 * k - 10)
+  })
+
+  first.move_point(meshes.at(2, bulge, bulge), point(12, 10 * bulge - 10, 10 * bulge - 10))
+  second = meshes.block(meshes.at(3, size, size), (i, j, k) => {
+    point([10, 11, 20][i - 1], 10 * j - 10, 10 * k - 10)
+  })
+
+  [first, second]
+}
+
+const spoiled = "would shrink to a point, or turn by a right angle or more"
+
+test "a weld may not fold a cell, on a block's surface or inside it" with scenarios {
+  (size, bulge, ends) = each((2, 1, "1 1 1 to 2 1 1"), (3, 2, "1 2 2 to 2 2 2"))
+  reason = "block 2's edge from {ends} {spoiled}"
+  expect_no_weld(bulging(size, bulge), 2, far_but(1, :imax) + far_but(2, :imin), reason)
+}
+
+test "a weld may not crush an unmatched face" with scenarios {
+  blocks = [(0, [0, 1, 20]), (10, [0, 0, 20])].map(((x, y)) => {
+    meshes.block(meshes.at(2, 3, 2), (i, j, k) => point(x + 10 * i - 10, y[j - 1], 10 * k - 10))
+  })
+
+  reason = "block 1's edge from 2 1 1 to 2 2 1 {spoiled}"
+  expect_no_weld(blocks, 1, far_but(1, :imax) + far_but(2, :imin), reason)
+}
+
+test "an edge that spans 64 bits, or whose ends coincide, doesn't stop a weld" with scenarios {
+  (low, high) = (Int.min_value(), Int.max_value())
+  y = [[low, high], [low, low]]
+  var first = meshes.block(
+    meshes.at(2, 2, 2),
+    (i, j, k) => point(10 * i - 10, y[k - 1][j - 1], 100 * k - 100),
+  )
+  first.move_point(meshes.at(2, 1, 1), point(12, low, 0))
+  second = meshes.block(meshes.at(3, 2, 2), (i, j, k) => {
+    point([10, 13, 20][i - 1], y[k - 1][j - 1], 100 * k - 100)
+  })
+
+  expected = [
+    "2\n2 2 2\n3 2 2\n0 12\n" + "0 10\n".repeat(3),
+    [low, high, low, low].map(n => "{n} {n}\n").join(""),
+    "0 0\n0 0\n100 100\n100 100\n",
+    "12 13 20\n" + "10 13 20\n".repeat(3),
+    [low, high, low, low].map(n => "{n} {n} {n}\n").join(""),
+    "0 0 0\n0 0 0\n100 100 100\n100 100 100\n",
+  ].join("")
+
+  with_grid([first, second], () => {
+    expect run_with("--gap 2 --weld", far_but(1, :imax) + far_but(2, :imin))
+      == CommandResult { exit_code: 0, stdout: expected, stderr: "gridmatch: points moved: 1\n" }
+  })
+}
+
 // The start of a file of two blocks, whose first is bar(0, 10).
 const first_of_two =
   "2\n2 2 2\n2 2 2\n0 10 0 10 0 10 0 10\n0 0 10 10 0 0 10 10\n0 0 0 0 10 10 10 10\n"
