@@ -237,6 +237,30 @@ fn points_of(mesh: Grid) -> List<Point> {
   })
 }
 
+// Names each edge that had a length, and whose dot product with its moved self isn't positive.
+pub fn spoiled_edges(mesh: Grid, mended: Grid) -> List<Text> {
+  var names = List<Text>()
+  for block in 1..=mesh.blocks.size {
+    last = mesh.blocks[block - 1].last
+    indices = List.filled_by(last.i * last.j * last.k, n => {
+      [n % last.i + 1, n / last.i % last.j + 1, n / last.i / last.j + 1]
+    })
+
+    for a in indices {
+      for b in [[a[0] + 1, a[1], a[2]], [a[0], a[1] + 1, a[2]], [a[0], a[1], a[2] + 1]] {
+        if not indices.has(b) or position(mesh, block, a) == position(mesh, block, b) { continue }
+        u = vector(position(mesh, block, a), position(mesh, block, b))
+        v = vector(position(mended, block, a), position(mended, block, b))
+        if u[0].mul(v[0]).add(u[1].mul(v[1])).add(u[2].mul(v[2])).sign() <= 0 {
+          names.push("block {block}'s edge from {a[0]} {a[1]} {a[2]} to {b[0]} {b[1]} {b[2]}")
+        }
+      }
+    }
+  }
+
+  names
+}
+
 // A refusal holds some words of its reason.
 pub type Outcome = welded(mended: Grid, points_moved: Int) | refused(Text)
 
@@ -263,5 +287,6 @@ pub fn weld(mesh: Grid, tags: [Tag], limit: Int) -> Outcome {
     if is_kept and not after[face].starts_with(kind) { return :refused("would change") }
   }
 
+  if spoiled_edges(mesh, mended).first() is some(name) { return :refused(name) }
   :welded(mended, moves.count(move => move > 0))
 }

@@ -356,9 +356,27 @@ fn rounded_lattice(seed: Int) -> (Grid, List<Tag>, Limit) {
   (roughened(mesh, [10, (1 << 62) - 1][rng.below(2)], seed), tags, rng.between(1, 2))
 }
 
+// Two blocks that nearly meet, and are turned in any way. Behind the crack, one of them has a layer
+// of cells that's about as thin as the crack is wide. The other cells may fill 64 bits.
+fn thin_layer(seed: Int) -> (Grid, List<Tag>, Limit) {
+  var rng = random.new(seed)
+  step = [10, Int.max_value() - 2][rng.below(2)]
+  var blocks = [[-step, -5, 0], [0, rng.between(1, 3), step]].map(x => {
+    plain = meshes.block(at(3, 3, 3), (i, j, k) => {
+      miss = List.filled_by(3, _ => if rng.chance(0.1) { rng.below(3) } else { 0 })
+      point(x[i - 1] + miss[0], step * (j - 2) + miss[1], step * (k - 2) + miss[2])
+    })
+
+    meshes.turned(plain, meshes.all_transforms()[rng.below(48)])
+  })
+
+  rng.shuffle(edit blocks)
+  (Grid { blocks }, [], 2)
+}
+
 test "a weld agrees with the model" (warp: Warp, seed: Int) {
   set_time_limit(120s)
-  for (mesh, tags, limit) in [cracked_case(warp, seed), rounded_lattice(seed)] {
+  for (mesh, tags, limit) in [cracked_case(warp, seed), rounded_lattice(seed), thin_layer(seed)] {
     _ = expect_same_weld(mesh, tags, limit)
   }
 }
@@ -368,14 +386,15 @@ test "the random meshes are welded, and refused for every reason" {
   var seen = List<model.Outcome>()
   for seed in 0..60 {
     for (mesh, tags, limit) in Warp.all.map(warp => cracked_case(warp, seed))
-        + [rounded_lattice(seed)] {
+        + [rounded_lattice(seed), thin_layer(seed)] {
       seen.push(expect_same_weld(mesh, tags, limit))
     }
   }
 
   expect seen.count(outcome => outcome is :welded(_, count) and count > 0) >= 30
-  for words in ["is tied", "would move", "wouldn't be connected", "would change"] {
-    expect (words, seen.has(:refused(words))) == (words, true)
+  for words in ["is tied", "would move", "wouldn't be connected", "would change", "edge"] {
+    is_seen = seen.any(outcome => outcome is :refused(given) and given.contains(words))
+    expect (words, is_seen) == (words, true)
   }
 }
 

@@ -2,6 +2,7 @@
 part proofs/welding
 
 import ./cracks { Crack, Cracks, Limit }
+import ./edges
 import ./gaps
 import ./grid { Grid, Point }
 import ./groups { Groups, Moved, TooFar }
@@ -27,6 +28,12 @@ spec fn stays_close(mesh: Grid, mended: Grid, limit: Limit) -> Bool {
           <= limit
       }
     }
+  }
+}
+
+spec fn keeps_edges(mesh: Grid, mended: Grid) -> Bool {
+  every n, block in mesh.blocks {
+    mended.blocks.get(n) is some(after) and edges.all_survive(block, after)
   }
 }
 
@@ -67,6 +74,7 @@ spec fn keeps_verdict(mesh: Grid, mended: Grid, labeling: Labels, face: Face) ->
 
 pub spec fn mends(mesh: Grid, mended: Grid, labeling: Labels, limit: Limit) -> Bool {
   stays_close(mesh, mended, limit)
+    and keeps_edges(mesh, mended)
     and only_moves_cracks(mesh, mended, labeling, limit)
     and every face: Face {
       if cracks.is_cracked(mesh, labeling, limit, face) {
