@@ -2,10 +2,10 @@
 
 ## Open questions about the spec
 
-- Should a coordinate with a fraction, such as `0.5` or `1.25E+01`, ever be read? The ticket on
-  `10.0` and `1.0E+01` gives a form that these fit, and says that a word stands for the number that
-  it spells. But SPEC.md has whole-number coordinates, and rule 6 refuses fractions, so they're
-  still refused. Reading them would take a scale, or exact fractions in every rule and in `--weld`.
+- Should a weld be refused whenever it collapses an unmatched face? The rule for edges doesn't stop
+  one that flattens a sliver. If a face has the corners (10, 10, -10), (11, 10, 0), (10, 10, 20) and
+  (10, 10, 10), and a weld takes that 11 to 10, the face becomes a line though no edge is spoiled.
+  That weld is accepted, and the face is no longer a fault.
 
 ## Rules that must always hold
 
@@ -24,7 +24,8 @@
 9. A weld moves no point by more than D, closes every cracked face, and breaks no connection.
 10. A grid gives the same report, welded grid and exit code, whichever of the accepted forms its
     coordinates are written in.
-11. A grid of plain whole numbers gives the answer that it gave before the other forms were read.
+11. A weld never reverses an edge, turns it by a right angle or more, or shrinks it to a point, for
+    any 64-bit coordinates.
 
 ## Other rules
 
@@ -62,6 +63,8 @@
 - Blocks that reach into each other by up to D are cracked, like those that stand apart.
 - A tie refuses a weld even if both partners are on one side of one block.
 - A weld that's refused gives one reason. It looks for a tie, then for a point that would move too
-  far, then for a crack that would stay open, and then for a face that would change its kind.
-- A weld may change the kind of a face that's unmatched or multiply claimed.
+  far, a crack that would stay open, a face that would change its kind, and a spoiled edge.
+- Of several spoiled edges, the first is named, by block, by its lower end's k, j and i, and then
+  by its axis.
+- A weld that spoils no edge may change the kind of a face that's unmatched or multiply claimed.
 - The count of points moved comes after the grid, and is left out if the grid couldn't be written.

@@ -132,16 +132,19 @@ pub fn reason(refusal: Refusal) -> Text {
   match refusal {
     :tied_partners(face) => "the gap of {located(face)} is tied between two partners"
     :tied_pairings(face) => "the gap of {located(face)} is tied between two pairings"
-    :too_far(point) => {
-      Index { i, j, k } = point.index
-      "block {point.block}'s point {i} {j} {k} would move by {point.distance}, which is over --gap"
-    }
+    :too_far(point) => "block {point.block}'s point {spelled(point.index)} "
+      + "would move by {point.distance}, which is over --gap"
     :left_open(face, after) =>
       "{located(face)} wouldn't be connected to its partner, but would be {described(after)}"
     :changed(face, before, after) =>
       "{located(face)} would change from {described(before)} to {described(after)}"
+    :spoiled_edge(block, edge) =>
+      "block {block}'s edge from {spelled(edge.low)} to {spelled(edge.high())} "
+        + "would shrink to a point, or turn by a right angle or more"
   }
 }
+
+fn spelled(index: Index) -> Text { "{index.i} {index.j} {index.k}" }
 
 fn located(face: Face) -> Text {
   "block " + range_cells(face.surface, face.low, face.corners()[2]).join(" ")

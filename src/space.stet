@@ -65,6 +65,16 @@ pub fn orientation(u: Vector, v: Vector, w: Vector) -> Int {
   )
 }
 
+// Returns the sign of u · v, which may need 135 bits, and is worked out in the same way.
+pub fn alignment(u: Vector, v: Vector) -> Int {
+  claim result == u.exact().dot(v.exact()).sign()
+  claim never panics
+
+  (u1, u0) = u.digits()
+  (v1, v0) = v.digits()
+  sign_of_columns(0, u1.dot(v1), u1.dot(v0) + u0.dot(v1), u0.dot(v0))
+}
+
 type Digit = Int where -base < it < base
 
 data ShortVector { x: Digit, y: Digit, z: Digit }
@@ -81,6 +91,12 @@ fn Vector.digits(self) -> (ShortVector, ShortVector) {
   high = ShortVector { x: Int(@x / base), y: Int(@y / base), z: Int(@z / base) }
   low = ShortVector { x: Int(@x % base), y: Int(@y % base), z: Int(@z % base) }
   (high, low)
+}
+
+fn ShortVector.dot(self, other: ShortVector) -> i128 {
+  claim result == @exact().dot(other.exact()) and -(1 << 68) < result < 1 << 68
+
+  i128(@x) * other.x + i128(@y) * other.y + i128(@z) * other.z
 }
 
 fn volume(u: ShortVector, v: ShortVector, w: ShortVector) -> i128 {

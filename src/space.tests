@@ -15,3 +15,10 @@ test "the longest vectors are told from a plane that they miss by 1" {
   miss = each(-1, 0, 1)
   expect orientation(v, u, Vector { ..u, z: u.z + miss }) == miss
 }
+
+test "vectors of any length are told from a right angle that they miss by 1" {
+  size: Length = each(1, base - 1, base, 1 << 64, longest)
+  miss = each(-1, 0, 1)
+  expect alignment(vector(size, size - 1, 1), vector(1 - size, size, miss)) == miss
+  expect alignment(vector(size, size, size), vector(size * miss, size * miss, size * miss)) == miss
+}

@@ -2,7 +2,7 @@
 part proofs/welding
 
 import ./cracks { Crack, Cracks, Limit }
-import ./edges
+import ./edges { Edge }
 import ./gaps
 import ./grid { Grid, Point }
 import ./groups { Groups, Moved, TooFar }
@@ -18,6 +18,7 @@ pub type Refusal =
   | too_far(TooFar)
   | left_open(face: Face, after: Verdict)
   | changed(face: Face, before: Verdict, after: Verdict)
+  | spoiled_edge(block: Int, edge: Edge)
 
 // Whether the blocks keep their sizes, and no point moves by more than the limit.
 spec fn stays_close(mesh: Grid, mended: Grid, limit: Limit) -> Bool {
@@ -108,6 +109,7 @@ pub fn weld(mesh: Grid, labeling: Labels, limit: Limit) -> Moved {
     refuse_changes(mesh, census, moved.mesh, recount, labeling, others)
   }
 
+  refuse_spoiled_edges(mesh, moved.mesh)
   moved
 }
 
@@ -180,5 +182,17 @@ fn refuse_changes(
     // Points that coincide move together, so a face that keeps its kind keeps its whole verdict.
     after = verdicts.judge(mended, recount, labeling, face)
     if after != before { fail Refusal.changed(face, before, after) }
+  }
+}
+
+fn refuse_spoiled_edges(mesh: Grid, mended: Grid) {
+  proved require mended.blocks.size == mesh.blocks.size
+    and every n, block in mesh.blocks { mended.blocks[n].last == block.last }
+  claim succeeds == keeps_edges(mesh, mended)
+
+  for n, block in mesh.blocks {
+    if edges.first_spoiled(block, mended.blocks[n]) is some(edge) {
+      fail Refusal.spoiled_edge(n + 1, edge)
+    }
   }
 }

@@ -37,13 +37,20 @@ test "a crack whose cell would be pressed flat is refused" {
   expect welded([bar(0, 10), wedge], 1) fails :left_open(_, :unconnected(:faulty(:flat_cell(_))))
 }
 
-test "an unmatched face may collapse, but a labeled one may not" {
-  expect welded(bridged(), 1)[2].point(at(2, 1, 1)) == point(10, 10, 0)
+test "a face may not be crushed, and if it's labeled, that's the reason that's given" {
+  expect welded(bridged(), 1) fails :spoiled_edge(3, _)
   expect welded(bridged(), 1, "wall 3 jmin") fails :changed(
     _,
     :unconnected(:labeled(_)),
     :unconnected(:collapsed),
   )
+}
+
+test "an unmatched sliver may collapse, if none of its edges is spoiled" {
+  var blocks = bridged()
+  blocks[2].move_point(at(1, 1, 1), point(10, 10, -10))
+  blocks[2].move_point(at(2, 1, 2), point(10, 10, 20))
+  expect welded(blocks, 1)[2].point(at(2, 1, 1)) == point(10, 10, 0)
 }
 
 test "a collapsed face may not open" {
