@@ -407,6 +407,17 @@ test "collapsed faces aren't faults, whatever their labels" with scenarios {
   })
 }
 
+fn far_all_around(block: Int) -> Text { "far {block} imin\n" + far_but(block, :imin) }
+
+test "a block of zeros is refused, whatever the labels and the options" with scenarios {
+  zeros = meshes.brick(point(0, 0, 0), point(0, 0, 0))
+  label_text = each(far_all_around(1) + far_all_around(2), "", "far 9 imin")
+  with_grid([bar(0, 10)] + List.filled(each(1, 2), zeros), () => {
+    expect run_with(each("", "--gap 1", "--gap 1 --weld"), label_text)
+      == refused("grid: every outer face of block 2 is collapsed")
+  })
+}
+
 test "an input that's refused exits with 2, says where and prints no table" with scenarios {
   with_grid([cube(0)], () => {
     write_file("bad", "1\n2 2 2\n0.5\n")
@@ -760,6 +771,16 @@ test "an edge that spans 64 bits, or whose ends coincide, doesn't stop a weld" w
     expect run_with("--gap 2 --weld", far_but(1, :imax) + far_but(2, :imin))
       == CommandResult { exit_code: 0, stdout: expected, stderr: "gridmatch: points moved: 1\n" }
   })
+}
+
+test "a weld may not collapse a whole block" with scenarios {
+  var second = bar(10, 20)
+  var third =
+    meshes.block(meshes.at(2, 2, 2), (i, j, k) => point(10, 70 - 10 * i - 20 * j - 40 * k, 0))
+  second.move_point(meshes.at(1, 1, 1), point(11, 0, 0))
+  third.move_point(meshes.at(1, 1, 1), point(11, 0, 0))
+  reason = "every outer face of block 3 would be collapsed"
+  expect_no_weld([bar(0, 10), second, third], 1, far_but(1, :imax) + far_but(2, :imin), reason)
 }
 
 // The start of a file of two blocks, whose first is bar(0, 10).
