@@ -2,6 +2,7 @@
 import cli
 import io
 import system
+import ./collapse
 import ./cracks { Limit }
 import ./grid { Grid }
 import ./input
@@ -147,6 +148,11 @@ fn main() -> u8 {
 
   // A refused input ends the run with 2, and no report is made.
   claim if read_grid failed _ or read_labels failed _ { result == 2 and report.text never called }
+
+  // A grid with a wholly collapsed block is refused, whatever the labels and the options.
+  claim every plot3d.Reader.finish returned parsed {
+    if collapse.has_collapsed_block(parsed) { result == 2 and io.printed() == "".bytes }
+  }
 
   // Otherwise the exit code says whether every outer face is sound, unless the output was lost.
   claim every cli.read<Options> returned given {

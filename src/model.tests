@@ -288,5 +288,11 @@ pub fn weld(mesh: Grid, tags: [Tag], limit: Int) -> Outcome {
   }
 
   if spoiled_edges(mesh, mended).first() is some(name) { return :refused(name) }
+  for block in 1..=mesh.blocks.size {
+    if after.all((face, described) => face.block != block or described == "collapsed") {
+      return :refused("every outer face of block {block} would be collapsed")
+    }
+  }
+
   :welded(mended, moves.count(move => move > 0))
 }

@@ -392,7 +392,7 @@ test "the random meshes are welded, and refused for every reason" {
   }
 
   expect seen.count(outcome => outcome is :welded(_, count) and count > 0) >= 30
-  for words in ["is tied", "would move", "wouldn't be connected", "would change", "edge"] {
+  for words in ["is tied", "would move", "wouldn't be connected", "would change", "edge", "every"] {
     is_seen = seen.any(outcome => outcome is :refused(given) and given.contains(words))
     expect (words, is_seen) == (words, true)
   }

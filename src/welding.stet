@@ -1,6 +1,7 @@
 // Closes a grid's cracks by moving its points, or says why that can't be done.
 part proofs/welding
 
+import ./collapse
 import ./cracks { Crack, Cracks, Limit }
 import ./edges { Edge }
 import ./gaps
@@ -76,6 +77,7 @@ spec fn keeps_verdict(mesh: Grid, mended: Grid, labeling: Labels, face: Face) ->
 pub spec fn mends(mesh: Grid, mended: Grid, labeling: Labels, limit: Limit) -> Bool {
   stays_close(mesh, mended, limit)
     and keeps_edges(mesh, mended)
+    and not collapse.has_collapsed_block(mended)
     and only_moves_cracks(mesh, mended, labeling, limit)
     and every face: Face {
       if cracks.is_cracked(mesh, labeling, limit, face) {
