@@ -26,6 +26,7 @@
     coordinates are written in.
 11. A weld never reverses an edge, turns it by a right angle or more, or shrinks it to a point, for
     any 64-bit coordinates.
+12. A grid with a wholly collapsed block is never reported as sound, or printed by a weld.
 
 ## Other rules
 
@@ -39,7 +40,9 @@
 - A label on a join makes both faces multiply claimed, unless both have a label that's `thin`.
 - A face is collapsed if its corners lie on one line or point, or two opposite corners are the same
   point. A triangle, such as a face beside a polar axis, isn't, and connects like any other face.
-- A collapsed face is listed, and doesn't change the exit code.
+- A collapsed face is listed, and doesn't change the exit code, unless all of its block's are.
+- A grid with a wholly collapsed block is refused before the labels are read, so that's reported
+  ahead of any mistake in them.
 - A collapsed face stays collapsed whatever labels it has, and is nobody's neighbor.
 - Triangles with different corners doubled are different faces. Without labels they're unmatched,
   with no note, and their labels needn't be `thin`.
@@ -63,7 +66,8 @@
 - Blocks that reach into each other by up to D are cracked, like those that stand apart.
 - A tie refuses a weld even if both partners are on one side of one block.
 - A weld that's refused gives one reason. It looks for a tie, then for a point that would move too
-  far, a crack that would stay open, a face that would change its kind, and a spoiled edge.
+  far, a crack that would stay open, a face that would change its kind, a spoiled edge, and last
+  for a wholly collapsed block.
 - Of several spoiled edges, the first is named, by block, by its lower end's k, j and i, and then
   by its axis.
 - A weld that spoils no edge may change the kind of a face that's unmatched or multiply claimed.

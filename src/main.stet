@@ -58,13 +58,21 @@ fn read_grid(file: cli.FileOrDash) -> Grid {
     any plot3d.Reader.finish returned mesh { mesh == result }
   }
 
+  // A grid that's well formed is refused just if it has a wholly collapsed block.
+  claim every plot3d.Reader.finish returned mesh { fails == collapse.has_collapsed_block(mesh) }
+
   reading(file.file()?.text() else "standard input", () => {
     var reader = plot3d.Reader()
     io.reader_or_stdin(file.path()).each_line(text => {
       for line in input.split_at_breaks(text) { reader.add_line(line) }
     })
 
-    reader.finish()
+    mesh = reader.finish()
+    if collapse.first_collapsed_block(mesh) is some(block) {
+      fail input.Invalid { line: none, message: "every outer face of block {block} is collapsed" }
+    }
+
+    mesh
   })
 }
 

@@ -400,10 +400,11 @@ test "huge slivers on the same side of a face overlap" with scenarios {
 }
 
 test "collapsed faces aren't faults, whatever their labels" with scenarios {
-  with_grid([meshes.block(meshes.at(2, 2, 2), (_, _, _) => point(7, 7, 7))], () => {
-    result = run_labeled(each("", "axis 1 imin", "axis 1 imin\nwall 1 imin"))
+  pyramid = meshes.block(meshes.at(2, 2, 2), (i, j, k) => point(i, (i - 1) * j, (i - 1) * k))
+  with_grid([pyramid], () => {
+    result = run_labeled(far_but(1, :imin) + each("", "axis 1 imin", "axis 1 imin\nwall 1 imin"))
     expect result.exit_code == 0
-    expect result.stdout.contains("6 outer faces: 0 connected, 0 labeled, 6 collapsed, 0 unmatched")
+    expect result.stdout.contains("6 outer faces: 0 connected, 5 labeled, 1 collapsed, 0 unmatched")
   })
 }
 
@@ -775,12 +776,10 @@ test "an edge that spans 64 bits, or whose ends coincide, doesn't stop a weld" w
 
 test "a weld may not collapse a whole block" with scenarios {
   var second = bar(10, 20)
-  var third =
-    meshes.block(meshes.at(2, 2, 2), (i, j, k) => point(10, 70 - 10 * i - 20 * j - 40 * k, 0))
   second.move_point(meshes.at(1, 1, 1), point(11, 0, 0))
-  third.move_point(meshes.at(1, 1, 1), point(11, 0, 0))
+  blocks = [bar(0, 10), second, meshes.barbed_line()]
   reason = "every outer face of block 3 would be collapsed"
-  expect_no_weld([bar(0, 10), second, third], 1, far_but(1, :imax) + far_but(2, :imin), reason)
+  expect_no_weld(blocks, 1, far_but(1, :imax) + far_but(2, :imin), reason)
 }
 
 // The start of a file of two blocks, whose first is bar(0, 10).

@@ -48,6 +48,11 @@ pub fn bridged() -> List<Block> {
   [bar(0, 10), bar(11, 20), bridge]
 }
 
+// One cell whose first point is at (11, 0, 0), and whose others are on a line through (10, 0, 0).
+pub fn barbed_line() -> Block {
+  block(at(2, 2, 2), (i, j, k) => point(10 + Int(i * j * k == 1), 70 - 10 * i - 20 * j - 40 * k, 0))
+}
+
 // All 48 ways to swap and reverse a block's axes.
 pub fn all_transforms() -> List<Transform> {
   directions =

@@ -141,6 +141,7 @@ pub fn reason(refusal: Refusal) -> Text {
     :spoiled_edge(block, edge) =>
       "block {block}'s edge from {spelled(edge.low)} to {spelled(edge.high())} "
         + "would shrink to a point, or turn by a right angle or more"
+    :collapsed_block(block) => "every outer face of block {block} would be collapsed"
   }
 }
 

@@ -20,6 +20,7 @@ pub type Refusal =
   | left_open(face: Face, after: Verdict)
   | changed(face: Face, before: Verdict, after: Verdict)
   | spoiled_edge(block: Int, edge: Edge)
+  | collapsed_block(Int)
 
 // Whether the blocks keep their sizes, and no point moves by more than the limit.
 spec fn stays_close(mesh: Grid, mended: Grid, limit: Limit) -> Bool {
@@ -112,6 +113,10 @@ pub fn weld(mesh: Grid, labeling: Labels, limit: Limit) -> Moved {
   }
 
   refuse_spoiled_edges(mesh, moved.mesh)
+  if collapse.first_collapsed_block(moved.mesh) is some(block) {
+    fail Refusal.collapsed_block(block)
+  }
+
   moved
 }
 

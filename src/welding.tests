@@ -57,7 +57,9 @@ test "a collapsed face may not open" {
   needle = brick(point(11, 10, 10), point(11, 10, 30))
   var bent = copy needle
   bent.move_point(at(1, 2, 2), point(11, 10, 20))
-  expect welded([bar(0, 10), bar(11, 20), needle], 1)[2].point(at(1, 1, 1)) == point(10, 10, 10)
+  sheet = brick(point(11, 10, 10), point(11, 30, 30))
+  expect welded([bar(0, 10), bar(11, 20), sheet], 1)[2].point(at(1, 1, 1)) == point(10, 10, 10)
+  expect welded([bar(0, 10), bar(11, 20), needle], 1) fails :collapsed_block(3)
   expect welded([bar(0, 10), bar(11, 20), bent], 1) fails :changed(_, :unconnected(:collapsed), _)
 }
 
@@ -72,4 +74,10 @@ test "a connection may not be broken" {
     :connected(_, _),
     :unconnected(:faulty(:flat_cell(_))),
   )
+}
+
+test "a spoiled edge is given as the reason before a collapsed block, even a lower one" {
+  [left, right, bridge] = bridged()[..] else panic("there are three blocks")
+  expect welded([left, right, meshes.barbed_line()], 1) fails :collapsed_block(3)
+  expect welded([left, right, meshes.barbed_line(), bridge], 1) fails :spoiled_edge(4, _)
 }
