@@ -604,6 +604,36 @@ test "with a gap, a sound mesh's summary counts no cracked faces" with scenarios
   })
 }
 
+test "a mesh that's one unit deep is only cracked between its blocks" with scenarios {
+  expected = """
+    #        block  side  i    j    k    faces  note
+    labeled  1      imin  1:1  1:2  1:2  1      far
+    labeled  1      jmin  1:2  1:1  1:2  1      far
+    labeled  1      jmax  1:2  2:2  1:2  1      far
+    labeled  1      kmin  1:2  1:2  1:1  1      far
+    labeled  1      kmax  1:2  1:2  2:2  1      far
+    labeled  2      imax  2:2  1:2  1:2  1      far
+    labeled  2      jmin  1:2  1:1  1:2  1      far
+    labeled  2      jmax  1:2  2:2  1:2  1      far
+    labeled  2      kmin  1:2  1:2  1:1  1      far
+    labeled  2      kmax  1:2  1:2  2:2  1      far
+    cracked  1      imax  2:2  1:2  1:2  1      misses block 2 imin by 1
+    cracked  2      imin  1:1  1:2  1:2  1      misses block 1 imax by 1
+
+    # 12 outer faces: 0 connected, 10 labeled, 0 collapsed, 0 unmatched, 0 multiply-claimed, 2 cracked
+
+    """
+  blocks = [(0, 100), (101, 200)].map(((a, b)) => meshes.brick(point(a, 0, 0), point(b, 100, 1)))
+  label_text = far_but(1, :imax) + far_but(2, :imin)
+  with_grid(blocks, () => {
+    expect run_with("--gap 1", label_text) == CommandResult { exit_code: 1, stdout: expected }
+
+    // The crack is as wide as the mesh is deep, so its faces fit just as well upside down.
+    expect run_with("--gap 1 --weld", label_text)
+      == refused("can't weld: the gap of block 1 imax 2:2 1:2 1:2 is tied between two pairings")
+  })
+}
+
 test "a gap is one whole number from 1 to 2^63 - 1" with scenarios {
   wrong = each("", "0", "-1", "1.0", "1e3", "0x10", "1_0", "x", "9223372036854775808", "1 --gap 1")
   with_grid([cube(0)], () => {
