@@ -30,7 +30,7 @@ pub spec fn is_loose(mesh: Grid, labeling: Labels, face: Face) -> Bool {
 spec fn face_each_other(mesh: Grid, labeling: Labels, face: Face, other: Face) -> Bool {
   opaque
 
-  face != other
+  not face.shares_cell(other)
     and face.cell_shape(mesh).exact_contact(other.cell_shape(mesh)) == :opposite
     and other.cell_shape(mesh).exact_contact(face.cell_shape(mesh)) == :opposite
     and not (labeling.of(face).is_thin() and labeling.of(other).is_thin())

@@ -82,6 +82,11 @@ fn step_inward(face: Outer, index: [Int; 3]) -> [Int; 3] {
   inner
 }
 
+// A cell is known by its block and its eight corners' indices.
+fn cell_of(face: Outer) -> (Int, Set<[Int; 3]>) {
+  (face.block, Set.of(corner_indices(face).flat_map(index => [index, step_inward(face, index)])))
+}
+
 // A face, with its corners, its cell's other corners and its different labels.
 data Known { face: Outer, ring: List<Point>, behind: List<Point>, marks: List<(Text, Bool)> }
 
@@ -186,7 +191,8 @@ fn fits(own: Known, other: Known, limit: Int) -> List<Fit> {
     }
   }
 
-  if found.is_empty() or (clash(own, other) else clash(other, own)) is none { found } else { [] }
+  if found.is_empty() or cell_of(own.face) == cell_of(other.face) { return [] }
+  if (clash(own, other) else clash(other, own)) is none { found } else { [] }
 }
 
 // Returns each cracked face's fits that have its least gap, in order of block and side.

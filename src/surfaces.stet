@@ -122,6 +122,14 @@ pub spec fn Face.has_corner(self, index: Index) -> Bool {
     and 0 <= index.along(side.up) - @low.along(side.up) <= 1
 }
 
+// Whether the corners of both faces are among those of one cell.
+pub spec fn Face.shares_cell(self, other: Face) -> Bool {
+  @surface.block == other.surface.block and every axis: Axis {
+    highest = max(@corner(2).along(axis), other.corner(2).along(axis))
+    highest - min(@low.along(axis), other.low.along(axis)) <= 1
+  }
+}
+
 // The corners come in order around the edge.
 pub fn Face.corners(self) -> [Index; 4] {
   claim every index: Index { result.has(index) == @has_corner(index) }
