@@ -18,8 +18,8 @@
 5. A mesh with a hole, or with a face that's claimed twice, is never reported as sound.
 6. A grid with too few, too many or fractional numbers is refused, and so is a label that doesn't
    fit the grid. Nothing is rounded or guessed at.
-7. With `--gap`, no crack is missed, however its blocks are turned or mirrored, for any 64-bit
-   coordinates.
+7. With `--gap`, two faces of one cell never form a crack, and no other crack is missed, however its
+   blocks are turned or mirrored, for any 64-bit coordinates.
 8. `--gap` alone never adds, removes or changes a connection.
 9. A weld moves no point by more than D, closes every cracked face, and breaks no connection.
 10. A grid gives the same report, welded grid and exit code, whichever of the accepted forms its

@@ -170,9 +170,10 @@ fn crack_of(mesh: Grid, labeling: Labels, limit: Limit, face: Face, others: [Fac
 }
 
 fn may_crack(mesh: Grid, labeling: Labels, face: Face, other: Face) -> Bool {
+  proved require face.is_outer(mesh) and other.is_outer(mesh)
   claim result == face_each_other(mesh, labeling, face, other)
 
-  if face == other { return false }
+  if face.has_same_cell(other, mesh) { return false }
   (here, there) = (face.cell(mesh), other.cell(mesh))
   here.contact(there) == :opposite
     and there.contact(here) == :opposite

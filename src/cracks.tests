@@ -57,12 +57,31 @@ test "the partner is the closest face, and on a tie the one in the lowest block"
   expect cracks_in(tied, 2).map((_, crack) => crack.rival is not none) == [true, false, false]
 }
 
+// A row of cells between these values of x, that fills 64 bits in y and z.
+fn huge_row(x: [Int]) -> Block {
+  ends = [Int.min_value(), Int.max_value()]
+  meshes.block(meshes.at(x.size, 2, 2), (i, j, k) => point(x[i - 1], ends[j - 1], ends[k - 1]))
+}
+
 test "a gap may be as wide as the largest limit, and no wider" {
   (low, high) = (Int.min_value(), Int.max_value())
-  left = meshes.brick(point(low, low, low), point(0, high, high))
-  expect misses([left], high).is_empty()
+  expect misses([huge_row([low, -1, 0])], high).is_empty()
 
-  // A block's own two sides face away from each other, so a limit that spans it finds a crack.
-  right = meshes.brick(point(0, low, low), point(high, high, high))
-  expect misses([right], high) == [(1, 1, high), (1, 1, high)]
+  // A block's own two sides face away from each other, so a limit that spans it finds a crack,
+  // unless it's just one cell thick.
+  expect misses([huge_row([0, 1, high])], high) == [(1, 1, high), (1, 1, high)]
+  expect misses([huge_row([0, high])], high).is_empty()
+}
+
+test "two faces of one cell make no crack, even where they meet at a sharp edge" {
+  blade = meshes.block(meshes.at(2, 2, 2), (i, j, k) => point(100 * (i + j), i - j, 100 * k))
+  turn = meshes.all_transforms()[each(0..48)]
+  expect misses([meshes.turned(blade, turn)], each(2, Int.max_value())).is_empty()
+}
+
+test "a closer face of its own cell neither hides a face's crack, nor ties with it" {
+  gap = each(1, 2)
+  pair = [bar(9, 10), bar(10 + gap, 20)]
+  expect misses(pair, gap) == [(1, 2, gap), (2, 1, gap)]
+  expect cracks_in(pair, gap).all((_, crack) => crack.rival is none)
 }

@@ -638,7 +638,10 @@ test "a gap is one whole number from 1 to 2^63 - 1" with scenarios {
   wrong = each("", "0", "-1", "1.0", "1e3", "0x10", "1_0", "x", "9223372036854775808", "1 --gap 1")
   with_grid([cube(0)], () => {
     expect run_command("grid --gap {wrong}") is CommandResult { exit_code: 2, stdout: "", .. }
-    expect run_command("grid --gap 9223372036854775807").stdout.ends_with(", 6 cracked\n")
+    expect run_command("grid --gap 9223372036854775807").stdout.ends_with(", 0 cracked\n")
+
+    write_file("far", as_plot3d(Grid { blocks: [cube(-3), cube(Int.max_value() - 2)] }))
+    expect run_command("far --gap 9223372036854775807").stdout.ends_with(", 2 cracked\n")
   })
 }
 

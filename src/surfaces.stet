@@ -155,6 +155,16 @@ pub fn Face.cell(self, mesh: Grid) -> Cell {
   Cell { face: @quad(mesh), back: back.quad(mesh) }
 }
 
+pub fn Face.has_same_cell(self, other: Face, _mesh: Grid) -> Bool {
+  proved require @is_outer(_mesh) and other.is_outer(_mesh)
+  claim result == @shares_cell(other)
+
+  @surface.block == other.surface.block and @cell_low() == other.cell_low()
+}
+
+// The corner of the face's cell that has the lowest indices.
+fn Face.cell_low(self) -> Index { @low.moved(@surface.side.normal, -Int(@surface.side.is_max)) }
+
 // The rectangle of faces between two points of a side.
 pub data Patch { surface: Surface, low: Index, high: Index }
   where low.i <= high.i, low.j <= high.j, low.k <= high.k

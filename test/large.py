@@ -104,6 +104,10 @@ with open("grid.xyz", "w") as out:
     out.write(welded.stdout)
 check_report("welded sheets", [], 1, 1, {"connected": 2 * faces, "unmatched": 2 * faces + rims})
 
+# A mesh that's one unit deep, so that each face of kmin is within the gap of one of kmax.
+counts = {"unmatched": 2 * faces + rims // 2}
+check("a shallow sheet", [box(across, up, [0, 1])], [], 1, 0, counts, gap=1)
+
 # A million long triangles, half of which share one corner, and half another.
 count = 500_000 * SCALE
 with open("grid.xyz", "w") as out:
