@@ -713,6 +713,24 @@ test "--weld needs a gap, and may be given only once" with scenarios {
   })
 }
 
+test "the help doesn't offer a second --weld" with scenarios {
+  expected = """
+    usage: gridmatch [options] GRID
+    Finds how the blocks of a mesh join, and lists the outer faces that don't.
+    GRID is multi-block Plot3D text with whole-number coordinates, or - for standard input.
+    A coordinate may be written as 10, 10.0, 1.0E+01 or 0.1D+02.
+    Exits with 0 if the mesh is sound, 1 if it has faults, and 2 if an input or a weld is refused.
+      -l, --labels FILE  boundary labels, in lines of NAME BLOCK SIDE [I:I J:J K:K] [thin]
+      --gap D            list the faces that miss each other by at most D as cracked (at least 1)
+      --weld             close those cracks, and print the mended grid in place of the report
+      -h, --help
+
+    """
+  with_grid([], () => {
+    expect run_command(each("--help", "-h")) == CommandResult { exit_code: 0, stdout: expected }
+  })
+}
+
 fn expect_no_weld(blocks: List<Block>, gap: Int, label_text: Str, reason: Str) {
   with_grid(blocks, () => {
     expect run_with("--gap {gap} --weld", label_text) == refused("can't weld: {reason}")
