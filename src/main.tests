@@ -731,6 +731,19 @@ test "the help doesn't offer a second --weld" with scenarios {
   })
 }
 
+test "the help says that an option can be repeated just if it can" with scenarios {
+  uses = [("--labels", "labels"), ("--gap", "1"), ("--weld", "")]
+  with_grid([bar(0, 10)], () => {
+    help = run_command("--help").stdout
+    for line in help.lines()
+        .filter(line => line.starts_with("  -") and not line.contains("--help")) {
+      (name, value) = uses.first_where(use => line.contains(use.0)) else panic("an unknown option")
+      is_accepted = run_with("--gap 1 --weld {name} {value}", "").exit_code != 2
+      expect (name, line.contains("repeated")) == (name, is_accepted)
+    }
+  })
+}
+
 fn expect_no_weld(blocks: List<Block>, gap: Int, label_text: Str, reason: Str) {
   with_grid(blocks, () => {
     expect run_with("--gap {gap} --weld", label_text) == refused("can't weld: {reason}")
