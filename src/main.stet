@@ -116,6 +116,15 @@ fn report_lost_output(error: io.Error) -> u8 {
   io.report(output_lost, "gridmatch: the output is incomplete: {error}")
 }
 
+// std/cli says that any List can be repeated, but `weld` is only one so that a repeat is noticed.
+fn print_help(lines: [LogLine]) -> u8 {
+  for line in lines {
+    Console.print(line.unquoted().trim_suffix(" (can be repeated)"))
+  }
+
+  0
+}
+
 fn print_report(found: Survey) -> u8 {
   io.with_stdout(add => add(report.text(found))) catch e { return report_lost_output(e) }
   exit_code(found)
@@ -198,7 +207,9 @@ fn main() -> u8 {
     }
   }
 
-  options = cli.read<Options>("gridmatch", reject_repeats: true) catch e { return cli.report(e) }
+  options = cli.read<Options>("gridmatch", reject_repeats: true, prints_help: false) catch e {
+    return if e.reason is :help { print_help(e.help) } else { cli.report(e) }
+  }
 
   // The flag's uses are counted, since `reject_repeats` only covers options that take a value.
   if options.weld.size > 1 {
