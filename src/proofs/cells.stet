@@ -28,6 +28,8 @@ pub proof fn a_plane_decides(cell: Cell, other: Cell, origin: Point, up: ExactVe
 
   // Each depth points to its cell's side of the plane, and the normal is parallel to `up`.
   depth_points_up(cell, origin, up)
+
+  // The other cell may be on either side.
   depth_points_up(other, origin, up)
   depth_points_up(other, origin, up.times(-1))
   normal_is_upright(arrow(a, c), arrow(b, d), up)

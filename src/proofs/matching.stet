@@ -54,7 +54,6 @@ proof fn a_loner_is_filed_alone(census: Census, mesh: Grid, face: Face) {
   own = face.shape(mesh).key()
   if is_real(mesh, face) {
     group = census.by_corners[own]
-    prove every other: Face { group.count_of(other) == census.times_filed(own, other) }
     prove every other: Face {
       group.count_of(other) == Int(other == face or coincide(mesh, face, other))
     }
