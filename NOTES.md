@@ -4,7 +4,7 @@
 
 - Should a weld be refused whenever it collapses an unmatched face? The rule for edges doesn't stop
   one that flattens a sliver. If a face has the corners (10, 10, -10), (11, 10, 0), (10, 10, 20) and
-  (10, 10, 10), and a weld takes that 11 to 10, the face becomes a line though no edge is spoiled.
+  (10, 10, 10), and a weld takes that 11 to 10, the face becomes a line without breaking rule 11.
   That weld is accepted, and the face is no longer a fault.
 
 ## Rules that must always hold
@@ -25,7 +25,7 @@
 10. A grid gives the same report, welded grid and exit code, whichever of the accepted forms its
     coordinates are written in.
 11. A weld never reverses an edge, turns it by a right angle or more, or shrinks it to a point, for
-    any 64-bit coordinates.
+    any 64-bit coordinates. Such an edge is called spoiled.
 12. A grid with a wholly collapsed block is never reported as sound, or printed by a weld.
 
 ## Other rules

@@ -40,6 +40,10 @@ goes away, as `| head` does, it ends quietly with 141.
 then each block's three sizes, and then for each block every x, every y and every z, with i changing
 fastest. Coordinates are 64-bit whole numbers, and there's no IBLANK. Each size is at least 2.
 
+A grid is refused if every outer face of some block is collapsed, as when a small block is rounded
+without being scaled. The message names the lowest such block. In any other block, collapsed faces
+are harmless.
+
 **A coordinate** may be written as Fortran and grid generators write it. It has these parts, in
 order, with no spaces:
 
@@ -119,6 +123,8 @@ cracked  2      imin  1:1  1:2  1:2  1      misses block 1 imax by 1
   largest difference in x, y or z between two corners that it pairs.
 - Two loose faces form a **crack** if a pairing's gap is at most D, their cells lie on opposite
   sides by each face's normal, and they aren't both `thin`. Any other label doesn't hide a crack.
+- Two faces of one cell never form a crack, whatever D is. Each may still form one with any other
+  face, in its own block too.
 - A cracked face's **partner** is the face that gives its least gap, or on a tie the one in the
   lowest block and side. Rows are gathered by the partner's side, and give their widest gap.
 
@@ -135,15 +141,25 @@ Each cracked face's best pairing links its corners' positions with its partner's
 linked position, in any block, moves to the first point of its group, by block and then k, j and i.
 The mended grid is printed in plain whole numbers, and a point that's only respelled hasn't moved.
 The exit code is the mended grid's, with the same labels and no `--gap`, so here it's 0. The whole
-weld is refused, with a message that names a face or a point, if:
+weld is refused, with a message that names a face, a point, an edge or a block, if:
 
 - a cracked face's gap is tied between two partners or two pairings;
 - a point would move by more than D;
-- a cracked face wouldn't be connected to its partner, as when a label lies on the crack; or
-- any other face that's connected, labeled or collapsed would change its kind.
+- a cracked face wouldn't be connected to its partner, as when a label lies on the crack;
+- any other face that's connected, labeled or collapsed would change its kind;
+- an edge would shrink to a point, or turn by a right angle or more; or
+- every outer face of some block would be collapsed.
 
-**Cracks wider than D aren't found. A weld doesn't check the cells' shapes, so D should be well
-below the shortest edge.** If D spans a block, its own two sides can count as a crack.
+An **edge** runs between two points of a block that are one index step apart, on its surface or
+inside it. The dot product of its vectors before and after the weld has to be greater than zero,
+exactly. An edge whose ends already coincide stops nothing.
+
+**Cracks wider than D aren't found. A weld checks edges but not volumes, so D should still be well
+below the shortest edge.** If D spans a block that's two or more cells thick, its own two sides can
+count as a crack.
+
+**A mesh that's one unit deep may need its depth scaled up before it can be welded,** since its
+cracked faces fit just as well upside down, and that tie refuses the weld.
 
 While D is smaller than the cells, a million loose faces take 2 s and 0.6 GB, or 3 s to weld. A
 larger D takes time for each pair of loose faces within it: 22 s for that million, at three cells.
@@ -180,13 +196,16 @@ A patch is the rectangle of faces in one row, and a faulty face is unmatched or 
   thin.
 - Without `--weld`, and unless output is lost, the exit code is 1 if any outer face is faulty or
   cracked and 0 if none is. If an input is refused, it's 2 and no report is made.
-- Each side is where its name says: imax is at its block's last i, and so on.
+- A well-formed grid is refused just if every outer face of some block is collapsed. Then the exit
+  code is 2 and nothing goes to standard output, whatever the labels and the options.
+: imax is at its block's last i, and so on.
 
 **Proved of cracks and welds:**
 
 - A face is in a cracked patch just if it's in a crack by the rules above, however its blocks are
   turned or mirrored, for any 64-bit coordinates. The patch names the block and side of its faces'
   partners, and gives their widest gap. A cracked face's partner is cracked too.
+- Two faces of one cell never form a crack, and no other crack is missed.
 - `--gap` doesn't change which faces are connected, or by what mapping.
 - A weld keeps the blocks' sizes, and moves only points that lie at a cracked face's corner.
 - A refused weld prints no grid and exits with 2. Otherwise, unless output is lost, the exit code is
@@ -219,12 +238,16 @@ isn't refused:
 - Every cracked face has one best pairing, and is now connected to that partner.
 - Every other face that was connected, labeled or collapsed still is, with the same neighbor and
   mapping or the same label.
+- No edge whose ends differed is reversed, turned by a right angle or more, or shrunk to a point,
+  for any 64-bit coordinates.
+- Every block has an outer face that isn't collapsed.
 
 **Only tested:**
 
 - That a run finishes: that valid input is accepted, and that the checks above pass.
 - That respelling a grid's coordinates changes no report, weld or exit code.
 - That the files that are read are the ones named, and that splitting them loses no line or word.
+- The help's text, and the message that names a wholly collapsed block.
 - That byte-order marks are skipped, and which names are refused.
 - The report's text: that every patch gets its row, the ranges, transforms and counts, the word for
   each kind of face, the notes and the order of the rows.
