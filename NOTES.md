@@ -1,12 +1,5 @@
 # Notes
 
-## Open questions about the spec
-
-- Should a weld be refused whenever it collapses an unmatched face? The rule for edges doesn't stop
-  one that flattens a sliver. If a face has the corners (10, 10, -10), (11, 10, 0), (10, 10, 20) and
-  (10, 10, 10), and a weld takes that 11 to 10, the face becomes a line without breaking rule 11.
-  That weld is accepted, and the face is no longer a fault.
-
 ## Rules that must always hold
 
 1. Two faces connect only when all four corners agree exactly, and their cells lie on opposite sides
@@ -30,45 +23,42 @@
 
 ## Other rules
 
-- A grid is multi-block Plot3D text, labels are in a second file, and the table uses CGNS's ranges
-  and transforms.
-- These forms of Plot3D are refused: `2.0` or `2.0E+00` for the block count or a size, Fortran's
-  `4*0`, and a single block with no count.
-- A coordinate may have any number of digits, in its exponent too. Zero is 0 whatever its exponent.
-- A coordinate that's malformed, fractional or too large gets the same message.
-- A whole number after the last coordinate is one too many, whichever form it's in.
-- A label on a join makes both faces multiply claimed, unless both have a label that's `thin`.
-- A face is collapsed if its corners lie on one line or point, or two opposite corners are the same
-  point. A triangle, such as a face beside a polar axis, isn't, and connects like any other face.
-- A collapsed face is listed, and doesn't change the exit code, unless all of its block's are.
-- A grid with a wholly collapsed block is refused before the labels are read, so that's reported
-  ahead of any mistake in them.
-- A collapsed face stays collapsed whatever labels it has, and is nobody's neighbor.
-- Triangles with different corners doubled are different faces. Without labels they're unmatched,
-  with no note, and their labels needn't be `thin`.
-- A bow tie whose diagonals are parallel has a normal of zero. It isn't collapsed, and meets its
-  neighbor "at a flat cell", however deep the cells are.
-- Lines that give a face the same label may overlap. A name with `thin` and the same name without
-  it are different labels.
+SPEC.md and README.md give the rest.
+
+### Input
+
+- Each option may be given only once.
+- Only the first mistake in the inputs is reported. The grid's come before the labels', and a wholly
+  collapsed block counts as one of the grid's.
+- Fortran's repeat counts, such as `4*0`, are refused, and so is a single block with no block count.
+- An exponent may have any number of digits, and zero is 0 whatever its exponent.
+- A coordinate gets the same message whether it's malformed, fractional or too large. A whole number
+  after the last coordinate is reported as one too many, whichever form it's in.
 - Only one byte-order mark is skipped on a line of labels. A second, or one after a space, is part
   of a word.
-- A `thin` label on a face with no neighbor is an ordinary label.
-- A label's range may be written in either order, and has to enclose at least one face.
+- A label's range may be written in either order.
+- Lines that give a face the same label may overlap. A name with `thin` and the same name without it
+  are different labels, though either will do for a face with no neighbor.
+
+### The report
+
+- A collapsed face is nobody's neighbor.
+- A triangle, such as a face beside a polar axis, connects like any other face. Two that double
+  different corners aren't neighbors, so they're unmatched with no note, or else have labels that
+  needn't be `thin`.
+- A bow tie whose diagonals are parallel has a normal of zero. It isn't collapsed, and meets its
+  neighbor "at a flat cell", however deep the cells are.
 - A region that's a rectangle is one patch, but one that's folded onto itself is cut into two
   halves. Any other shape is cut into rectangles, though not always the fewest.
 - Connections are listed by their lower block and side. The other rows are listed by kind, with the
   faults last, and then by block and side.
-- Periodic boundaries aren't found, since their points don't coincide. They need labels.
-- Only the first mistake in an input is reported, and then no table is printed.
-- Each option may be given only once.
-- A face with two labels isn't loose, and nor is one whose neighbor has its corners but not its
-  edges.
+
+### Cracks and welds
+
 - Blocks that reach into each other by up to D are cracked, like those that stand apart.
 - A tie refuses a weld even if both partners are on one side of one block.
-- A weld that's refused gives one reason. It looks for a tie, then for a point that would move too
-  far, a crack that would stay open, a face that would change its kind, a spoiled edge, and last
-  for a wholly collapsed block.
-- Of several spoiled edges, the first is named, by block, by its lower end's k, j and i, and then
-  by its axis.
+- A weld that's refused gives one reason, which is the first that applies in README.md's list. Of
+  several spoiled edges it names the first, by block, by its lower end's k, j and i, and then by its
+  axis.
 - A weld that spoils no edge may change the kind of a face that's unmatched or multiply claimed.
 - The count of points moved comes after the grid, and is left out if the grid couldn't be written.
