@@ -1,8 +1,6 @@
 import ./meshes { at, point }
 
-fn lattice() -> Block {
-  meshes.block(at(3, 3, 3), (i, j, k) => point(10 * i, 10 * j, 10 * k))
-}
+fn lattice() -> Block { meshes.rectilinear([10, 20, 30], [10, 20, 30], [10, 20, 30]) }
 
 test "an edge may shrink or turn, but not to a point or as far as a right angle" {
   axis = each(Axis.all)

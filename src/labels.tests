@@ -1,12 +1,12 @@
 import ./meshes { box, point }
 
 // It has 4 x 2 x 3 points.
-fn brick() -> Grid { Grid { blocks: [box(point(0, 0, 0), point(3, 1, 2))] } }
+fn small_grid() -> Grid { Grid { blocks: [box(point(0, 0, 0), point(3, 1, 2))] } }
 
 // Draws jmin, a row at a time, with each label's name, a dot for none and ! for several.
 fn drawn(text: [u8]) -> Text {
-  labels = parse(text, brick())
-  faces = Surface { block: 1, side: :jmin }.whole(brick()).faces()
+  labels = parse(text, small_grid())
+  faces = Surface { block: 1, side: :jmin }.whole(small_grid()).faces()
   names = faces.map(face => match labels.of(face) {
     :unlabeled => "."
     :one(label) => label.name.value
@@ -17,7 +17,7 @@ fn drawn(text: [u8]) -> Text {
 }
 
 fn refusal(text: [u8]) -> Text {
-  _ = parse(text, brick()) catch e { return "{e.line else 0}: {e.message}" }
+  _ = parse(text, small_grid()) catch e { return "{e.line else 0}: {e.message}" }
   "accepted"
 }
 
@@ -71,9 +71,9 @@ test "a label may overlap itself, but not another" {
 
 test "a line may end with thin" {
   line = each("w 1 jmin", "w 1 jmin 1:2 1:1 1:2", "thin 1 jmin")
-  face = Surface { block: 1, side: :jmin }.whole(brick()).face_at(0, 0)
-  expect parse("{line} thin", brick()).of(face).is_thin()
-  expect not parse(line, brick()).of(face).is_thin()
+  face = Surface { block: 1, side: :jmin }.whole(small_grid()).face_at(0, 0)
+  expect parse("{line} thin", small_grid()).of(face).is_thin()
+  expect not parse(line, small_grid()).of(face).is_thin()
 }
 
 test "a line has to name a side of the grid" {

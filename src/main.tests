@@ -2,15 +2,13 @@
 import random
 import server/scenarios { CommandResult, read_file, run_command, start_command, write_file }
 import ./grid { Block, Point }
-import ./meshes { as_plot3d, bar, box, point }
+import ./meshes { as_plot3d, at, bar, beam, box, cube, point, rectilinear }
 import ./surfaces { Side }
 
 // Runs a test's commands on a machine where these blocks are in the file "grid".
 fn with_grid(blocks: List<Block>, scene: fn()) {
   scenarios.run(main, autostart: false, files: [("grid", as_plot3d(Grid { blocks }))], scene)
 }
-
-fn cube(x: Int) -> Block { box(point(x, 0, 0), point(x + 1, 1, 1)) }
 
 fn refused(message: Str) -> CommandResult {
   CommandResult { exit_code: 2, stderr: "gridmatch: {message}\n" }
@@ -285,7 +283,7 @@ test "a block that's pressed flat isn't joined to itself" with scenarios {
     # 10 outer faces: 0 connected, 0 labeled, 6 collapsed, 0 unmatched, 4 multiply-claimed
 
     """
-  with_grid([meshes.block(meshes.at(3, 2, 2), (i, j, _) => point(i - 1, j - 1, 0))], () => {
+  with_grid([rectilinear([0, 1, 2], [0, 1], [0, 0])], () => {
     expect run_command("grid") == CommandResult { exit_code: 1, stdout: expected }
   })
 }
@@ -314,7 +312,7 @@ test "a thin wall doesn't hide cells that overlap" with scenarios {
     # 12 outer faces: 0 connected, 10 labeled, 0 collapsed, 0 unmatched, 2 multiply-claimed
 
     """
-  tall = meshes.block(meshes.at(2, 2, 2), (i, j, k) => point(i - 1, j - 1, 2 * k - 2))
+  tall = meshes.brick(point(0, 0, 0), point(1, 1, 2))
   text = far_but(1, :kmin) + far_but(2, :kmin) + "plate 1 kmin thin\nplate 2 kmin thin"
   with_grid([cube(0), tall], () => {
     expect run_labeled(text) == CommandResult { exit_code: 1, stdout: expected }
@@ -342,8 +340,8 @@ fn sheared(x: Int, y: Int, z: Int) -> Point {
 // A sheared cube, and a cell with its j reversed that runs from the cube's x = 1 to `end`.
 fn slivers(end: Int) -> List<Block> {
   [
-    meshes.block(meshes.at(2, 2, 2), (i, j, k) => sheared(i - 1, j - 1, k - 1)),
-    meshes.block(meshes.at(2, 2, 2), (i, j, k) => sheared([1, end][i - 1], 2 - j, k - 1)),
+    meshes.block(at(2, 2, 2), (i, j, k) => sheared(i - 1, j - 1, k - 1)),
+    meshes.block(at(2, 2, 2), (i, j, k) => sheared([1, end][i - 1], 2 - j, k - 1)),
   ]
 }
 
@@ -400,7 +398,7 @@ test "huge slivers on the same side of a face overlap" with scenarios {
 }
 
 test "collapsed faces aren't faults, whatever their labels" with scenarios {
-  pyramid = meshes.block(meshes.at(2, 2, 2), (i, j, k) => point(i, (i - 1) * j, (i - 1) * k))
+  pyramid = meshes.block(at(2, 2, 2), (i, j, k) => point(i, (i - 1) * j, (i - 1) * k))
   with_grid([pyramid], () => {
     result = run_labeled(far_but(1, :imin) + each("", "axis 1 imin", "axis 1 imin\nwall 1 imin"))
     expect result.exit_code == 0
@@ -453,9 +451,8 @@ test "a reader that goes away ends the tool with 141" with scenarios {
 
 // Two blocks, the second turned, with two of its points rounded off their join by 1 and by 3.
 fn rounded_apart() -> List<Block> {
-  first =
-    meshes.block(meshes.at(2, 5, 2), (i, j, k) => point(10 * i - 10, 10 * j - 10, 10 * k - 10))
-  second = meshes.block(meshes.at(5, 2, 2), (i, j, k) => match (i, j, k) {
+  first = beam([0, 10], j_cells: 4)
+  second = meshes.block(at(5, 2, 2), (i, j, k) => match (i, j, k) {
     (2, 1, 1) => point(11, 30, 0)
     (1, 1, 2) => point(10, 38, 13)
     else => point(10 * j, 50 - 10 * i, 10 * k - 10)
@@ -550,10 +547,7 @@ test "labels don't hide a crack, unless both are thin" with scenarios {
     # 28 outer faces: 0 connected, 24 labeled, 0 collapsed, 0 unmatched, 0 multiply-claimed, 4 cracked
 
     """
-  blocks = [[0, 10], [11, 20]].map(x => {
-    meshes.block(meshes.at(2, 4, 2), (i, j, k) => point(x[i - 1], 10 * j - 10, 10 * k - 10))
-  })
-
+  blocks = [beam([0, 10], j_cells: 3), beam([11, 20], j_cells: 3)]
   walls = """
     wall 1 imax 2:2 1:2 1:2
     plate 1 imax 2:2 2:4 1:2 thin
@@ -657,7 +651,7 @@ test "a weld also moves the point of a third block that's joined there" with sce
   ].join("")
 
   var third = meshes.brick(point(10, 30, 10), point(20, 40, 20))
-  third.move_point(meshes.at(1, 2, 1), point(10, 38, 13))
+  third.move_point(at(1, 2, 1), point(10, 38, 13))
   second_labels = far_but(2, :jmin).replace("kmax", "kmax 2:5 1:2 2:2")
   with_grid(rounded_apart() + [third], () => {
     expect run_with("--gap 3 --weld", far_but(1, :imax) + second_labels + far_but(3, :kmin))
@@ -758,8 +752,8 @@ test "a crack with a label on it isn't welded" with scenarios {
 
 test "cracks aren't welded if their links would carry a point too far" with scenarios {
   var second = bar(10, 20), third = meshes.brick(point(10, 10, 0), point(20, 20, 10))
-  second.move_point(meshes.at(1, 2, 1), point(10, 10, 1))
-  third.move_point(meshes.at(1, 1, 1), point(10, 10, 2))
+  second.move_point(at(1, 2, 1), point(10, 10, 1))
+  third.move_point(at(1, 1, 1), point(10, 10, 2))
   reason = "block 3's point 1 1 1 would move by 2, which is over --gap"
   expect_no_weld([bar(0, 10), second, third], 1, "", reason)
 }
@@ -779,34 +773,25 @@ test "says which face a weld would change" with scenarios {
   expect_no_weld(meshes.bridged(), 1, "wall 3 jmin", reason)
 }
 
-// Two blocks of `size` by `size` points across, that meet at x = 10. The second's first cells are
-// one unit thick, and the first reaches through them at the point whose j and k are both `bulge`.
-fn bulging(size: Int, bulge: Int) -> List<Block> {
-  var first = meshes.block(meshes.at(2, size, size), (i, j, k) => {
-    point(10 * i - 10, 10 * j - 10, 10 * k - 10)
-  })
-
-  first.move_point(meshes.at(2, bulge, bulge), point(12, 10 * bulge - 10, 10 * bulge - 10))
-  second = meshes.block(meshes.at(3, size, size), (i, j, k) => {
-    point([10, 11, 20][i - 1], 10 * j - 10, 10 * k - 10)
-  })
-
-  [first, second]
+// Two blocks of `cells` by `cells` across, that meet at x = 10. The second's first cells are one
+// unit thick, and the first reaches through them at the point whose j and k are both `bulge`.
+fn bulging(cells: Int, bulge: Int) -> List<Block> {
+  var first = beam([0, 10], cells, cells)
+  tip = at(2, bulge, bulge)
+  first.move_point(tip, Point { ..first.point(tip), x: 12 })
+  [first, beam([10, 11, 20], cells, cells)]
 }
 
 const spoiled = "would shrink to a point, or turn by a right angle or more"
 
 test "a weld may not fold a cell, on a block's surface or inside it" with scenarios {
-  (size, bulge, ends) = each((2, 1, "1 1 1 to 2 1 1"), (3, 2, "1 2 2 to 2 2 2"))
+  (cells, bulge, ends) = each((1, 1, "1 1 1 to 2 1 1"), (2, 2, "1 2 2 to 2 2 2"))
   reason = "block 2's edge from {ends} {spoiled}"
-  expect_no_weld(bulging(size, bulge), 2, far_but(1, :imax) + far_but(2, :imin), reason)
+  expect_no_weld(bulging(cells, bulge), 2, far_but(1, :imax) + far_but(2, :imin), reason)
 }
 
 test "a weld may not crush an unmatched face" with scenarios {
-  blocks = [(0, [0, 1, 20]), (10, [0, 0, 20])].map(((x, y)) => {
-    meshes.block(meshes.at(2, 3, 2), (i, j, k) => point(x + 10 * i - 10, y[j - 1], 10 * k - 10))
-  })
-
+  blocks = [rectilinear([0, 10], [0, 1, 20], [0, 10]), rectilinear([10, 20], [0, 0, 20], [0, 10])]
   reason = "block 1's edge from 2 1 1 to 2 2 1 {spoiled}"
   expect_no_weld(blocks, 1, far_but(1, :imax) + far_but(2, :imin), reason)
 }
@@ -814,12 +799,10 @@ test "a weld may not crush an unmatched face" with scenarios {
 test "an edge that spans 64 bits, or whose ends coincide, doesn't stop a weld" with scenarios {
   (low, high) = (Int.min_value(), Int.max_value())
   y = [[low, high], [low, low]]
-  var first = meshes.block(
-    meshes.at(2, 2, 2),
-    (i, j, k) => point(10 * i - 10, y[k - 1][j - 1], 100 * k - 100),
-  )
-  first.move_point(meshes.at(2, 1, 1), point(12, low, 0))
-  second = meshes.block(meshes.at(3, 2, 2), (i, j, k) => {
+  var first =
+    meshes.block(at(2, 2, 2), (i, j, k) => point(10 * i - 10, y[k - 1][j - 1], 100 * k - 100))
+  first.move_point(at(2, 1, 1), point(12, low, 0))
+  second = meshes.block(at(3, 2, 2), (i, j, k) => {
     point([10, 13, 20][i - 1], y[k - 1][j - 1], 100 * k - 100)
   })
 
@@ -840,7 +823,7 @@ test "an edge that spans 64 bits, or whose ends coincide, doesn't stop a weld" w
 
 test "a weld may not collapse a whole block" with scenarios {
   var second = bar(10, 20)
-  second.move_point(meshes.at(1, 1, 1), point(11, 0, 0))
+  second.move_point(at(1, 1, 1), point(11, 0, 0))
   blocks = [bar(0, 10), second, meshes.barbed_line()]
   reason = "every outer face of block 3 would be collapsed"
   expect_no_weld(blocks, 1, far_but(1, :imax) + far_but(2, :imin), reason)

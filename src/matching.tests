@@ -1,7 +1,5 @@
-import ./meshes { at, box, point }
+import ./meshes { cube }
 import ./surfaces { Side, Surface }
-
-fn cube(x: Int) -> grid.Block { box(point(x, 0, 0), point(x + 1, 1, 1)) }
 
 fn only_face(mesh: Grid, block: Int, side: Side) -> Face {
   Surface { block, side }.whole(mesh).face_at(0, 0)

@@ -25,14 +25,28 @@ pub fn box(low: Point, high: Point) -> Block {
   block(last, (i, j, k) => point(low.x + i - 1, low.y + j - 1, low.z + k - 1))
 }
 
+// The unit cube that runs from this x to the next, and from 0 to 1 in y and z.
+pub fn cube(x: Int) -> Block { box(point(x, 0, 0), point(x + 1, 1, 1)) }
+
+// A block whose i, j and k run through these values of x, y and z.
+pub fn rectilinear(x: [Int], y: [Int], z: [Int]) -> Block {
+  block(at(x.size, y.size, z.size), (i, j, k) => point(x[i - 1], y[j - 1], z[k - 1]))
+}
+
+// A block whose i runs through these values of x, with cells of ten units from 0 in y and z.
+pub fn beam(x: [Int], j_cells: Int = 1, k_cells: Int = 1) -> Block {
+  rectilinear(x, tens(j_cells), tens(k_cells))
+}
+
+fn tens(cells: Int) -> List<Int> { List.filled_by(cells + 1, n => 10 * n) }
+
 // One cell that lies between two corners.
 pub fn brick(low: Point, high: Point) -> Block {
-  ends = [low, high]
-  block(at(2, 2, 2), (i, j, k) => point(ends[i - 1].x, ends[j - 1].y, ends[k - 1].z))
+  rectilinear([low.x, high.x], [low.y, high.y], [low.z, high.z])
 }
 
 // One cell that runs between two values of x, and from 0 to 10 in y and z.
-pub fn bar(from: Int, to: Int) -> Block { brick(point(from, 0, 0), point(to, 10, 10)) }
+pub fn bar(from: Int, to: Int) -> Block { beam([from, to]) }
 
 // A diamond faces a square, and is as close to it by an eighth of a turn either way.
 pub fn square_and_diamond() -> List<Block> {

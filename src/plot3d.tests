@@ -1,6 +1,6 @@
 import ./meshes { as_plot3d, at, box, point, read_grid }
 
-const cube = "1\n2 2 2\n0 1 0 1 0 1 0 1\n0 0 2 2 0 0 2 2\n0 0 0 0 -3 -3 -3 -3\n"
+const cell_text = "1\n2 2 2\n0 1 0 1 0 1 0 1\n0 0 2 2 0 0 2 2\n0 0 0 0 -3 -3 -3 -3\n"
 
 fn refusal(text: [u8]) -> (Int?, Text) {
   _ = read_grid(text) catch e { return (e.line, e.message) }
@@ -8,15 +8,15 @@ fn refusal(text: [u8]) -> (Int?, Text) {
 }
 
 test "i changes fastest, and every x comes before any y" {
-  mesh = read_grid(cube)
+  mesh = read_grid(cell_text)
   expect mesh.block(1).point(at(2, 1, 1)) == point(1, 0, 0)
   expect mesh.block(1).point(at(1, 2, 1)) == point(0, 2, 0)
   expect mesh.block(1).point(at(1, 1, 2)) == point(0, 0, -3)
 }
 
 test "line breaks and comments don't matter" {
-  expect read_grid(cube.replace("\n", " ")) == read_grid(cube)
-  expect read_grid("# a cube\n\n" + cube.replace(" ", "\t# 7\r\n")) == read_grid(cube)
+  expect read_grid(cell_text.replace("\n", " ")) == read_grid(cell_text)
+  expect read_grid("# a cube\n\n" + cell_text.replace(" ", "\t# 7\r\n")) == read_grid(cell_text)
 }
 
 test "blocks of different sizes read back" (x: Int) {
@@ -32,9 +32,10 @@ test "a number is never rounded" {
 }
 
 test "a coordinate may have a point or an exponent, even on a line of the header" {
-  expect read_grid(cube.replace("0 1 ", "-0.0 1.0 ").replace("-3", "-.3D1")) == read_grid(cube)
+  expect read_grid(cell_text.replace("0 1 ", "-0.0 1.0 ").replace("-3", "-.3D1"))
+    == read_grid(cell_text)
   expect read_grid("1 2 2 2 1e3" + " 0".repeat(23)).block(1).point(at(1, 1, 1)) == point(1000, 0, 0)
-  expect refusal(cube + "1.0") == (6, "there are more numbers than the blocks' sizes call for")
+  expect refusal(cell_text + "1.0") == (6, "there are more numbers than the blocks' sizes call for")
 }
 
 test "the block count and the sizes have no point or exponent" {
@@ -60,11 +61,11 @@ test "a file has to hold just the numbers that its header calls for" {
   expect refusal("9000000000000 2 2 2 2").1 == "the file ends before block 2's three sizes"
   expect refusal("1 100000 100000 100000 7")
     == (none, "the file ends after 1 of block 1's 3000000000000000 coordinates")
-  expect refusal(cube + "1") == (6, "there are more numbers than the blocks' sizes call for")
+  expect refusal(cell_text + "1") == (6, "there are more numbers than the blocks' sizes call for")
 }
 
 test "a file that lacks any of its numbers is refused" {
-  words = cube.words().list()
+  words = cell_text.words().list()
   expect read_grid(words[..each(0..words.size)].join(" ")) fails Invalid { line: none, .. }
 }
 
@@ -75,7 +76,7 @@ fn written(mesh: Grid) -> List<u8> {
 }
 
 test "writes a line for each run of i" {
-  expect written(read_grid(cube)).utf8()
+  expect written(read_grid(cell_text)).utf8()
     == "1\n2 2 2\n0 1\n0 1\n0 1\n0 1\n0 0\n2 2\n0 0\n2 2\n0 0\n0 0\n-3 -3\n-3 -3\n"
 }
 

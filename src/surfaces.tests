@@ -1,10 +1,11 @@
 import ./meshes { at, box, point }
 
 // It has 3 x 4 x 5 points.
-fn brick() -> Grid { Grid { blocks: [box(point(0, 0, 0), point(2, 3, 4))] } }
+fn small_grid() -> Grid { Grid { blocks: [box(point(0, 0, 0), point(2, 3, 4))] } }
 
 test "each side spans its block, at one end of one axis" {
-  ranges = all(brick()).map(surface => surface.whole(brick())).map(side => (side.low, side.high))
+  ranges =
+    all(small_grid()).map(surface => surface.whole(small_grid())).map(side => (side.low, side.high))
   expect ranges == [
     (at(1, 1, 1), at(1, 4, 5)),
     (at(3, 1, 1), at(3, 4, 5)),
@@ -16,14 +17,14 @@ test "each side spans its block, at one end of one axis" {
 }
 
 test "a block's outer faces are all different" {
-  faces = all(brick()).flat_map(surface => surface.whole(brick()).faces())
+  faces = all(small_grid()).flat_map(surface => surface.whole(small_grid()).faces())
   expect faces.size == 2 * (2 * 3 + 3 * 4 + 2 * 4)
   expect Set.of(faces).size == faces.size
 }
 
 test "a face's corners go around its edge" {
-  face = Surface { block: 1, side: :jmax }.whole(brick()).face_at(1, 2)
-  expect face.quad(brick()).corners
+  face = Surface { block: 1, side: :jmax }.whole(small_grid()).face_at(1, 2)
+  expect face.quad(small_grid()).corners
     == [point(1, 3, 2), point(2, 3, 2), point(2, 3, 3), point(1, 3, 3)]
 }
 

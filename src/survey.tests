@@ -1,6 +1,6 @@
 import tasks
 import ./grid { Block }
-import ./meshes { at, box, point }
+import ./meshes { at, box, cube, point }
 import ./surfaces { Side }
 
 fn patch(block: Int, side: Side, low: Index, high: Index) -> Patch {
@@ -93,11 +93,9 @@ test "around a polar axis, the axis is collapsed and the triangles beside it con
 }
 
 test "three faces in one place are all faulty, and so are two that are twisted" {
-  left = box(point(0, 0, 0), point(1, 1, 1))
-  right = box(point(1, 0, 0), point(2, 1, 1))
-  expect statuses([left, right, right], each(2, 3), :imin)
+  expect statuses([cube(0), cube(1), cube(1)], each(2, 3), :imin)
     == [Status.faulty(:crowded(Surface { block: 1, side: :imax }, 2))]
-  expect statuses([meshes.twisted_cube(), right], 1, :imax)
+  expect statuses([meshes.twisted_cube(), cube(1)], 1, :imax)
     == [Status.faulty(:twisted(Surface { block: 2, side: :imin }))]
 }
 
