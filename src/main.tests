@@ -5,14 +5,30 @@ import ./grid { Block, Point }
 import ./meshes { as_plot3d, at, bar, beam, box, cube, point, rectilinear }
 import ./surfaces { Side }
 
-// Runs a test's commands on a machine where these blocks are in the file "grid".
-fn with_grid(blocks: List<Block>, scene: fn()) {
-  scenarios.run(main, autostart: false, files: [("grid", as_plot3d(Grid { blocks }))], scene)
+// Runs a test's commands on a machine where this text is in the file "grid".
+fn with_grid_text(text: Str, scene: fn()) {
+  scenarios.run(main, autostart: false, files: [("grid", text)], scene)
+}
+
+fn with_grid(blocks: List<Block>, scene: fn()) { with_grid_text(as_plot3d(Grid { blocks }), scene) }
+
+// Runs the command on the file "grid", with this text in the file "labels".
+fn run_labeled(label_text: Str, options: Str = "") -> CommandResult {
+  write_file("labels", label_text)
+  run_command("grid --labels labels {options}")
 }
 
 fn refused(message: Str) -> CommandResult {
   CommandResult { exit_code: 2, stderr: "gridmatch: {message}\n" }
 }
+
+// Lines that give the label "far" to every side of a block but these.
+fn far_but(block: Int, skipped: [Side]) -> Text {
+  Side.all.filter(side => not skipped.has(side)).map(side => "far {block} {side.name}\n").join("")
+}
+
+// Labels the outside of two blocks, where the first's imax faces the second's imin.
+const far_around_pair: Text = far_but(1, [:imax]) + far_but(2, [:imin])
 
 test "prints a C-grid's wake both ways, and its unmatched faces" with scenarios {
   expected = """
@@ -45,11 +61,6 @@ const c_grid_labels = """
   symmetry 1 kmax
 
   """
-
-fn run_labeled(text: Str) -> CommandResult {
-  write_file("labels", text)
-  run_command("grid --labels labels")
-}
 
 test "a mesh is sound once every face without a neighbor has a label" with scenarios {
   with_grid([meshes.c_grid()], () => {
@@ -182,7 +193,7 @@ test "line endings and comments change no report, and no message's line number" 
   (grid_mistake, label_mistake) = each(("", ""), ("\n7", ""), ("", "\nwall 2 imin"))
   grid_text = "\n" + as_plot3d(Grid { blocks: [meshes.c_grid()] }) + grid_mistake
   label_text = "\n" + c_grid_labels + label_mistake
-  scenarios.run(main, autostart: false, files: [("grid", grid_text)], () => {
+  with_grid_text(grid_text, () => {
     plain = run_labeled(label_text)
     write_file("grid", grid_text.replace("\n", ending))
     expect run_labeled(label_text.replace("\n", ending)) == plain
@@ -288,11 +299,6 @@ test "a block that's pressed flat isn't joined to itself" with scenarios {
   })
 }
 
-// Labels every side of a block but one.
-fn far_but(block: Int, skipped: Side) -> Text {
-  Side.all.filter(side => side != skipped).map(side => "far {block} {side.name}\n").join("")
-}
-
 test "a thin wall doesn't hide cells that overlap" with scenarios {
   expected = """
     #                 block  side  i    j    k    faces  note
@@ -313,7 +319,7 @@ test "a thin wall doesn't hide cells that overlap" with scenarios {
 
     """
   tall = meshes.brick(point(0, 0, 0), point(1, 1, 2))
-  text = far_but(1, :kmin) + far_but(2, :kmin) + "plate 1 kmin thin\nplate 2 kmin thin"
+  text = far_but(1, [:kmin]) + far_but(2, [:kmin]) + "plate 1 kmin thin\nplate 2 kmin thin"
   with_grid([cube(0), tall], () => {
     expect run_labeled(text) == CommandResult { exit_code: 1, stdout: expected }
   })
@@ -367,8 +373,7 @@ test "huge slivers on opposite sides of a face join, though one is mirrored" wit
 
     """
   with_grid(slivers(2), () => {
-    expect run_labeled(far_but(1, :imax) + far_but(2, :imin))
-      == CommandResult { exit_code: 0, stdout: expected }
+    expect run_labeled(far_around_pair) == CommandResult { exit_code: 0, stdout: expected }
   })
 }
 
@@ -392,27 +397,24 @@ test "huge slivers on the same side of a face overlap" with scenarios {
 
     """
   with_grid(slivers(-1), () => {
-    expect run_labeled(far_but(1, :imax) + far_but(2, :imin))
-      == CommandResult { exit_code: 1, stdout: expected }
+    expect run_labeled(far_around_pair) == CommandResult { exit_code: 1, stdout: expected }
   })
 }
 
 test "collapsed faces aren't faults, whatever their labels" with scenarios {
   pyramid = meshes.block(at(2, 2, 2), (i, j, k) => point(i, (i - 1) * j, (i - 1) * k))
   with_grid([pyramid], () => {
-    result = run_labeled(far_but(1, :imin) + each("", "axis 1 imin", "axis 1 imin\nwall 1 imin"))
+    result = run_labeled(far_but(1, [:imin]) + each("", "axis 1 imin", "axis 1 imin\nwall 1 imin"))
     expect result.exit_code == 0
     expect result.stdout.contains("6 outer faces: 0 connected, 5 labeled, 1 collapsed, 0 unmatched")
   })
 }
 
-fn far_all_around(block: Int) -> Text { "far {block} imin\n" + far_but(block, :imin) }
-
 test "a block of zeros is refused, whatever the labels and the options" with scenarios {
   zeros = meshes.brick(point(0, 0, 0), point(0, 0, 0))
-  label_text = each(far_all_around(1) + far_all_around(2), "", "far 9 imin")
+  label_text = each(far_but(1, []) + far_but(2, []), "", "far 9 imin")
   with_grid([bar(0, 10)] + List.filled(each(1, 2), zeros), () => {
-    expect run_with(each("", "--gap 1", "--gap 1 --weld"), label_text)
+    expect run_labeled(label_text, each("", "--gap 1", "--gap 1 --weld"))
       == refused("grid: every outer face of block 2 is collapsed")
   })
 }
@@ -461,11 +463,6 @@ fn rounded_apart() -> List<Block> {
   [first, second]
 }
 
-fn run_with(options: Str, label_text: Str) -> CommandResult {
-  write_file("labels", label_text)
-  run_command("grid --labels labels {options}")
-}
-
 test "cracked faces share a row, which gives their widest gap" with scenarios {
   expected = """
     #          block  side  i    j    k    faces  donor  side  i    j    k    transform
@@ -490,7 +487,7 @@ test "cracked faces share a row, which gives their widest gap" with scenarios {
 
     """
   with_grid(rounded_apart(), () => {
-    expect run_with("--gap 3", far_but(1, :imax) + far_but(2, :jmin))
+    expect run_labeled(far_but(1, [:imax]) + far_but(2, [:jmin]), "--gap 3")
       == CommandResult { exit_code: 1, stdout: expected }
   })
 }
@@ -521,7 +518,7 @@ test "a crack that's wider than the gap stays unmatched" with scenarios {
 
     """
   with_grid(rounded_apart(), () => {
-    expect run_with("--gap 2", far_but(1, :imax) + far_but(2, :jmin))
+    expect run_labeled(far_but(1, [:imax]) + far_but(2, [:jmin]), "--gap 2")
       == CommandResult { exit_code: 1, stdout: expected }
   })
 }
@@ -555,7 +552,7 @@ test "labels don't hide a crack, unless both are thin" with scenarios {
     plate 2 imin 1:1 3:4 1:2 thin
     """
   with_grid(blocks, () => {
-    expect run_with("--gap 1", far_but(1, :imax) + far_but(2, :imin) + walls)
+    expect run_labeled(far_around_pair + walls, "--gap 1")
       == CommandResult { exit_code: 1, stdout: expected }
   })
 }
@@ -592,7 +589,7 @@ test "a face in two cracks misses the closer partner" with scenarios {
 
 test "with a gap, a sound mesh's summary counts no cracked faces" with scenarios {
   with_grid([bar(0, 10), bar(10, 20)], () => {
-    result = run_with("--gap 9", far_but(1, :imax) + far_but(2, :imin))
+    result = run_labeled(far_around_pair, "--gap 9")
     expect result.exit_code == 0
     expect result.stdout.ends_with(" 0 multiply-claimed, 0 cracked\n")
   })
@@ -618,12 +615,12 @@ test "a mesh that's one unit deep is only cracked between its blocks" with scena
 
     """
   blocks = [(0, 100), (101, 200)].map(((a, b)) => meshes.brick(point(a, 0, 0), point(b, 100, 1)))
-  label_text = far_but(1, :imax) + far_but(2, :imin)
   with_grid(blocks, () => {
-    expect run_with("--gap 1", label_text) == CommandResult { exit_code: 1, stdout: expected }
+    expect run_labeled(far_around_pair, "--gap 1")
+      == CommandResult { exit_code: 1, stdout: expected }
 
     // The crack is as wide as the mesh is deep, so its faces fit just as well upside down.
-    expect run_with("--gap 1 --weld", label_text)
+    expect run_labeled(far_around_pair, "--gap 1 --weld")
       == refused("can't weld: the gap of block 1 imax 2:2 1:2 1:2 is tied between two pairings")
   })
 }
@@ -652,9 +649,9 @@ test "a weld also moves the point of a third block that's joined there" with sce
 
   var third = meshes.brick(point(10, 30, 10), point(20, 40, 20))
   third.move_point(at(1, 2, 1), point(10, 38, 13))
-  second_labels = far_but(2, :jmin).replace("kmax", "kmax 2:5 1:2 2:2")
+  second_labels = far_but(2, [:jmin]).replace("kmax", "kmax 2:5 1:2 2:2")
   with_grid(rounded_apart() + [third], () => {
-    expect run_with("--gap 3 --weld", far_but(1, :imax) + second_labels + far_but(3, :kmin))
+    expect run_labeled(far_but(1, [:imax]) + second_labels + far_but(3, [:kmin]), "--gap 3 --weld")
       == CommandResult { exit_code: 0, stdout: expected, stderr: "gridmatch: points moved: 3\n" }
   })
 }
@@ -732,7 +729,7 @@ test "the help says that an option can be repeated just if it can" with scenario
     for line in help.lines()
         .filter(line => line.starts_with("  -") and not line.contains("--help")) {
       (name, value) = uses.first_where(use => line.contains(use.0)) else panic("an unknown option")
-      is_accepted = run_with("--gap 1 --weld {name} {value}", "").exit_code != 2
+      is_accepted = run_labeled("", "--gap 1 --weld {name} {value}").exit_code != 2
       expect (name, line.contains("repeated")) == (name, is_accepted)
     }
   })
@@ -740,7 +737,7 @@ test "the help says that an option can be repeated just if it can" with scenario
 
 fn expect_no_weld(blocks: List<Block>, gap: Int, label_text: Str, reason: Str) {
   with_grid(blocks, () => {
-    expect run_with("--gap {gap} --weld", label_text) == refused("can't weld: {reason}")
+    expect run_labeled(label_text, "--gap {gap} --weld") == refused("can't weld: {reason}")
   })
 }
 
@@ -787,13 +784,13 @@ const spoiled = "would shrink to a point, or turn by a right angle or more"
 test "a weld may not fold a cell, on a block's surface or inside it" with scenarios {
   (cells, bulge, ends) = each((1, 1, "1 1 1 to 2 1 1"), (2, 2, "1 2 2 to 2 2 2"))
   reason = "block 2's edge from {ends} {spoiled}"
-  expect_no_weld(bulging(cells, bulge), 2, far_but(1, :imax) + far_but(2, :imin), reason)
+  expect_no_weld(bulging(cells, bulge), 2, far_around_pair, reason)
 }
 
 test "a weld may not crush an unmatched face" with scenarios {
   blocks = [rectilinear([0, 10], [0, 1, 20], [0, 10]), rectilinear([10, 20], [0, 0, 20], [0, 10])]
   reason = "block 1's edge from 2 1 1 to 2 2 1 {spoiled}"
-  expect_no_weld(blocks, 1, far_but(1, :imax) + far_but(2, :imin), reason)
+  expect_no_weld(blocks, 1, far_around_pair, reason)
 }
 
 test "an edge that spans 64 bits, or whose ends coincide, doesn't stop a weld" with scenarios {
@@ -816,7 +813,7 @@ test "an edge that spans 64 bits, or whose ends coincide, doesn't stop a weld" w
   ].join("")
 
   with_grid([first, second], () => {
-    expect run_with("--gap 2 --weld", far_but(1, :imax) + far_but(2, :imin))
+    expect run_labeled(far_around_pair, "--gap 2 --weld")
       == CommandResult { exit_code: 0, stdout: expected, stderr: "gridmatch: points moved: 1\n" }
   })
 }
@@ -826,7 +823,7 @@ test "a weld may not collapse a whole block" with scenarios {
   second.move_point(at(1, 1, 1), point(11, 0, 0))
   blocks = [bar(0, 10), second, meshes.barbed_line()]
   reason = "every outer face of block 3 would be collapsed"
-  expect_no_weld(blocks, 1, far_but(1, :imax) + far_but(2, :imin), reason)
+  expect_no_weld(blocks, 1, far_around_pair, reason)
 }
 
 // The start of a file of two blocks, whose first is bar(0, 10).
@@ -835,11 +832,6 @@ const first_of_two =
 
 // A bar's y and z, each with a decimal point.
 const decimal_ends = "0.0 0.0 10.0 10.0 0.0 0.0 10.0 10.0\n0.0 0.0 0.0 0.0 10.0 10.0 10.0 10.0\n"
-
-fn run_on_text(grid_text: Str, options: Str, label_text: Str) -> CommandResult {
-  write_file("grid", grid_text)
-  run_with(options, label_text)
-}
 
 test "a block with decimal points joins one without" with scenarios {
   expected = """
@@ -863,9 +855,8 @@ test "a block with decimal points joins one without" with scenarios {
 
     """
   text = first_of_two + "10.0 20.0 10.0 20.0 10.0 20.0 10.0 20.0\n" + decimal_ends
-  with_grid([], () => {
-    expect run_on_text(text, "", far_but(1, :imax) + far_but(2, :imin))
-      == CommandResult { exit_code: 0, stdout: expected }
+  with_grid_text(text, () => {
+    expect run_labeled(far_around_pair) == CommandResult { exit_code: 0, stdout: expected }
   })
 }
 
@@ -902,8 +893,8 @@ test "one file may mix the forms of its coordinates" with scenarios {
     # 12 outer faces: 2 connected, 10 labeled, 0 collapsed, 0 unmatched, 0 multiply-claimed
 
     """
-  with_grid([], () => {
-    expect run_on_text(text, "", far_but(1, :imax) + far_but(2, :jmin))
+  with_grid_text(text, () => {
+    expect run_labeled(far_but(1, [:imax]) + far_but(2, [:jmin]))
       == CommandResult { exit_code: 0, stdout: expected }
   })
 }
@@ -928,12 +919,9 @@ test "a crack is found among coordinates with exponents" with scenarios {
 
     """
   x = "1.1E+01 2.0E+01 1.0E+01 2.0E+01 1.0E+01 2.0E+01 1.0E+01 2.0E+01\n"
-  with_grid([], () => {
-    expect run_on_text(
-      first_of_two + x + decimal_ends,
-      "--gap 1",
-      far_but(1, :imax) + far_but(2, :imin),
-    ) == CommandResult { exit_code: 1, stdout: expected }
+  with_grid_text(first_of_two + x + decimal_ends, () => {
+    expect run_labeled(far_around_pair, "--gap 1")
+      == CommandResult { exit_code: 1, stdout: expected }
   })
 }
 
@@ -943,7 +931,7 @@ test "a weld prints plain numbers, and a point that's only respelled hasn't move
     "2\n2 2 2\n2 2 2\n" + "0 10\n".repeat(4) + ends + "10 1000000000000000000\n".repeat(4) + ends
   x = "1.1E+01 1.0D+18 1.0E+01 1.0D+18 1.0E+01 1.0D+18 1.0E+01 1.0D+18\n"
   with_grid([], () => {
-    write_file("labels", far_but(1, :imax) + far_but(2, :imin))
+    write_file("labels", far_around_pair)
     expect run_command("- --labels labels --gap 1 --weld", input: first_of_two + x + decimal_ends)
       == CommandResult { exit_code: 0, stdout: expected, stderr: "gridmatch: points moved: 1\n" }
   })
@@ -965,8 +953,8 @@ test "a word that isn't an accepted coordinate is refused with its line" with sc
     0.0 0.0 0.0 0.0 10.0 10.0 10.0 10.0
 
     """
-  with_grid([], () => {
-    expect run_on_text(text, each("", "--gap 1 --weld"), "")
+  with_grid_text(text, () => {
+    expect run_labeled("", each("", "--gap 1 --weld"))
       == refused("grid:4: \"{word}\" isn't a whole number that fits in 64 bits")
   })
 }
@@ -975,8 +963,9 @@ test "a size or a label can't have a decimal point" with scenarios {
   with_grid([cube(0)], () => {
     expect run_labeled(each("wall 1.0 imin", "wall 1 imin 1:1 1:2.0 1:2"))
       is CommandResult { exit_code: 2, stdout: "", .. }
-    expect run_on_text("1\n2 2.0 2\n" + "0.0 10.0 ".repeat(4) + "\n" + decimal_ends, "", "")
-      == refused(`grid:2: "2.0" isn't a whole number that fits in 64 bits`)
+
+    write_file("grid", "1\n2 2.0 2\n" + "0.0 10.0 ".repeat(4) + "\n" + decimal_ends)
+    expect run_labeled("") == refused(`grid:2: "2.0" isn't a whole number that fits in 64 bits`)
   })
 }
 
