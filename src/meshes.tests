@@ -48,6 +48,18 @@ pub fn brick(low: Point, high: Point) -> Block {
 // One cell that runs between two values of x, and from 0 to 10 in y and z.
 pub fn bar(from: Int, to: Int) -> Block { beam([from, to]) }
 
+// Two blocks, the second turned, with two of its points rounded off their join by 1 and by 3.
+pub fn rounded_apart() -> List<Block> {
+  first = beam([0, 10], j_cells: 4)
+  second = block(at(5, 2, 2), (i, j, k) => match (i, j, k) {
+    (2, 1, 1) => point(11, 30, 0)
+    (1, 1, 2) => point(10, 38, 13)
+    else => point(10 * j, 50 - 10 * i, 10 * k - 10)
+  })
+
+  [first, second]
+}
+
 // A diamond faces a square, and is as close to it by an eighth of a turn either way.
 pub fn square_and_diamond() -> List<Block> {
   [bar(0, 10), block(at(2, 2, 2), (i, j, k) => point(10 * i, 5 + 5 * (j - k), 5 * (j + k) - 10))]
