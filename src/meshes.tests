@@ -74,6 +74,14 @@ pub fn bridged() -> List<Block> {
   [bar(0, 10), bar(11, 20), bridge]
 }
 
+// The same, but that jmin is a sliver, which a weld flattens to a line without spoiling an edge.
+pub fn bridged_by_a_sliver() -> List<Block> {
+  var blocks = bridged()
+  blocks[2].move_point(at(1, 1, 1), point(10, 10, -10))
+  blocks[2].move_point(at(2, 1, 2), point(10, 10, 20))
+  blocks
+}
+
 // One cell whose first point is at (11, 0, 0), and whose others are on a line through (10, 0, 0).
 pub fn barbed_line() -> Block {
   block(at(2, 2, 2), (i, j, k) => point(10 + Int(i * j * k == 1), 70 - 10 * i - 20 * j - 40 * k, 0))

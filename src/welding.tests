@@ -47,10 +47,7 @@ test "a face may not be crushed, and if it's labeled, that's the reason that's g
 }
 
 test "an unmatched sliver may collapse, if none of its edges is spoiled" {
-  var blocks = bridged()
-  blocks[2].move_point(at(1, 1, 1), point(10, 10, -10))
-  blocks[2].move_point(at(2, 1, 2), point(10, 10, 20))
-  expect welded(blocks, 1)[2].point(at(2, 1, 1)) == point(10, 10, 0)
+  expect welded(meshes.bridged_by_a_sliver(), 1)[2].point(at(2, 1, 1)) == point(10, 10, 0)
 }
 
 test "a collapsed face may not open" {

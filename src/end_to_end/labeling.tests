@@ -2,8 +2,8 @@
 import random
 import server/scenarios { CommandResult, run_command, write_file }
 import ../grid { Block, Grid }
-import ../meshes { as_plot3d, at, box, cube, point }
-import ./commands { far_but, refused, run_labeled, with_grid, with_grid_text }
+import ../meshes { as_plot3d, at, beam, box, cube, point }
+import ./commands { far_around_pair, far_but, refused, run_labeled, with_grid, with_grid_text }
 
 const c_grid_labels = """
   outflow 1 imin
@@ -89,6 +89,46 @@ test "a wall with no thickness has to be marked thin on both sides" with scenari
 
     half = run_labeled("upper 1 imax thin\n" + each("", "lower 2 imin"))
     expect half.stdout.contains("0 connected, 0 labeled, 0 collapsed, 10 unmatched, 2 multiply")
+  })
+}
+
+test "each face of a join is judged by its own labels and its neighbor's" with scenarios {
+  expected = """
+    #          block  side  i    j    k    faces  donor  side  i    j    k    transform
+    connected  1      imax  2:2  1:2  1:2  1      2      imin  1:1  1:2  1:2  +i +j +k
+    connected  2      imin  1:1  1:2  1:2  1      1      imax  2:2  1:2  1:2  +i +j +k
+
+    #                 block  side  i    j    k    faces  note
+    labeled           1      imin  1:1  1:5  1:2  4      far
+    labeled           1      imax  2:2  2:3  1:2  1      upper
+    labeled           1      jmin  1:2  1:1  1:2  1      far
+    labeled           1      jmax  1:2  5:5  1:2  1      far
+    labeled           1      kmin  1:2  1:5  1:1  4      far
+    labeled           1      kmax  1:2  1:5  2:2  4      far
+    labeled           2      imin  1:1  2:3  1:2  1      lower
+    labeled           2      imax  2:2  1:5  1:2  4      far
+    labeled           2      jmin  1:2  1:1  1:2  1      far
+    labeled           2      jmax  1:2  5:5  1:2  1      far
+    labeled           2      kmin  1:2  1:5  1:1  4      far
+    labeled           2      kmax  1:2  1:5  2:2  4      far
+    multiply-claimed  1      imax  2:2  3:4  1:2  1      meets block 2 imin across the label wall
+    multiply-claimed  1      imax  2:2  4:5  1:2  1      is labeled both inlet and outlet
+    multiply-claimed  2      imin  1:1  3:4  1:2  1      meets block 1 imax across the label wall
+    multiply-claimed  2      imin  1:1  4:5  1:2  1      meets block 1 imax across the label inlet
+
+    # 36 outer faces: 2 connected, 30 labeled, 0 collapsed, 0 unmatched, 4 multiply-claimed
+
+    """
+  on_the_join = """
+    upper 1 imax 2:2 2:3 1:2 thin
+    lower 2 imin 1:1 3:2 2:1 thin
+    wall 1 imax 2:2 3:4 1:2
+    inlet 1 imax 2:2 4:5 1:2
+    outlet 1 imax 2:2 4:5 1:2
+    """
+  with_grid([beam([0, 10], j_cells: 4), beam([10, 20], j_cells: 4)], () => {
+    expect run_labeled(far_around_pair + on_the_join)
+      == CommandResult { exit_code: 1, stdout: expected }
   })
 }
 

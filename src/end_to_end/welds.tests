@@ -106,6 +106,27 @@ test "an edge that spans 64 bits, or whose ends coincide, doesn't stop a weld" w
   })
 }
 
+test "a weld may flatten an unmatched sliver, which is then no fault" with scenarios {
+  ends = "0 0\n10 10\n".repeat(2) + "0 0\n0 0\n10 10\n10 10\n"
+  expected = [
+    "3\n" + "2 2 2\n".repeat(3),
+    "0 10\n".repeat(4) + ends,
+    "10 20\n".repeat(4) + ends,
+    "10 10\n0 20\n".repeat(2) + "10 10\n30 30\n".repeat(2) + "-10 0\n0 0\n10 20\n10 10\n",
+  ].join("")
+
+  with_grid(meshes.bridged_by_a_sliver(), () => {
+    expect run_labeled(far_around_pair + far_but(3, [:jmin]), "--gap 1 --weld")
+      == CommandResult { exit_code: 0, stdout: expected, stderr: "gridmatch: points moved: 5\n" }
+  })
+}
+
+test "a weld may not flatten a labeled sliver" with scenarios {
+  label_text = far_around_pair + far_but(3, [:jmin]) + "wall 3 jmin"
+  reason = "block 3 jmin 1:2 1:1 1:2 would change from labeled (wall) to collapsed"
+  expect_no_weld(meshes.bridged_by_a_sliver(), 1, label_text, reason)
+}
+
 test "says which face has two partners" with scenarios {
   reason = "the gap of block 1 imax 2:2 1:2 1:2 is tied between two partners"
   expect_no_weld([bar(0, 10), bar(11, 20), bar(9, 30)], 1, "", reason)
