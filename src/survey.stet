@@ -5,9 +5,10 @@ import ./audit
 import ./connections { Connection }
 import ./cracks { Cracks, Limit, Pairing }
 import ./grid { Grid }
-import ./indices { Axis, Index, Mapping }
+import ./indices { Mapping }
 import ./labels { Labels }
 import ./matching { Census }
+import ./near_ends
 import ./surfaces { Face, Patch, Side, Surface }
 import ./tiling
 import ./verdicts { Status }
@@ -102,6 +103,10 @@ pub fn Survey.new(mesh: Grid, labeling: Labels, limit: Limit? = none) -> Survey 
   survey
 }
 
+pub fn Survey.has_faults(self) -> Bool {
+  @findings.any(finding => finding.status is :faulty(_)) or not @misses.is_empty()
+}
+
 spec fn covers_once(mesh: Grid, ends: [Connection], findings: [Finding], misses: [Miss]) -> Bool {
   every face: Face {
     ends.count(end => end.patch.has_face(face))
@@ -173,8 +178,27 @@ fn gather(mesh: Grid, labeling: Labels, limit: Limit?) -> Survey {
     survey.add_side(mesh, census, labeling, cracked, surface.whole(mesh))
   }
 
-  survey.connections = rejoined(survey.connections, mesh, labeling)
+  survey.connections = near_ends.rejoined(survey.connections, mesh, labeling)
   survey
+}
+
+// Faces with equal entries are gathered together. Only a connection's near end is gathered, and its
+// far end is the image of that, because two ends gathered apart could be cut up differently.
+type Entry =
+  | near_end(donor: Surface, mapping: Mapping)
+  | far_end
+  | unconnected(Status)
+  | cracked(partner: Surface)
+
+spec fn Entry.fits(self, mesh: Grid, labeling: Labels, cracked: Cracks, face: Face) -> Bool {
+  opaque
+
+  match self {
+    :near_end(donor, mapping) => verdicts.connects_to(mesh, labeling, face, donor, mapping)
+    :far_end => true
+    :unconnected(status) => status.fits(mesh, labeling, face) and not cracked.has(face)
+    :cracked(partner) => cracked.get(face) is some(crack) and crack.best.partner.surface == partner
+  }
 }
 
 fn Survey.add_side(
@@ -263,72 +287,6 @@ fn entries(
   rows
 }
 
-// If two rectangles of a side meet by a half turn, and overlap along the leading axis, the first
-// parts of both count as near ends. This makes them one connection again, by extending the first
-// over the second's far end.
-fn rejoined(parts: [Connection], _mesh: Grid, _labeling: Labels) -> List<Connection> {
-  proved require every part in parts { part.fits(_mesh, _labeling) }
-  claim every connection in result { connection.fits(_mesh, _labeling) }
-
-  var joined = List<Connection>(), by_last_edge = Map<Connection, Int>()
-  for part in parts {
-    invariant every connection in joined { connection.fits(_mesh, _labeling) }
-    invariant every edge, at in by_last_edge {
-      0 <= at < joined.size and is_last_edge(edge, joined[at])
-    }
-
-    if part.donor == part.patch.surface {
-      far = part.reversed()
-      proof connections.way_back_fits(_mesh, _labeling, part, far)
-      axis = leading_axis(part.donor.side, part.mapping)
-      seam = Connection { ..far, patch: far.patch.first_edge(axis) }
-      if by_last_edge.swap_remove(seam) is some(at) {
-        joined[at].patch.high = far.patch.high
-        continue
-      }
-
-      by_last_edge[Connection { ..part, patch: part.patch.last_edge(axis) }] = joined.size
-    }
-
-    joined.push(part)
-  }
-
-  joined
-}
-
-spec fn is_last_edge(edge: Connection, whole: Connection) -> Bool {
-  Patch { surface, low, high } = whole.patch
-  axis = leading_axis(whole.donor.side, whole.mapping)
-  edge.donor == whole.donor
-    and edge.mapping == whole.mapping
-    and edge.patch.surface == surface
-    and edge.patch.high == high
-    and edge.patch.low.exact() == low.exact().moved(axis, high.along(axis) - low.along(axis))
-}
-
-pub fn Survey.has_faults(self) -> Bool {
-  @findings.any(finding => finding.status is :faulty(_)) or not @misses.is_empty()
-}
-
-// Faces with equal entries are gathered together. Only a connection's near end is gathered, and its
-// far end is the image of that, because two ends gathered apart could be cut up differently.
-type Entry =
-  | near_end(donor: Surface, mapping: Mapping)
-  | far_end
-  | unconnected(Status)
-  | cracked(partner: Surface)
-
-spec fn Entry.fits(self, mesh: Grid, labeling: Labels, cracked: Cracks, face: Face) -> Bool {
-  opaque
-
-  match self {
-    :near_end(donor, mapping) => verdicts.connects_to(mesh, labeling, face, donor, mapping)
-    :far_end => true
-    :unconnected(status) => status.fits(mesh, labeling, face) and not cracked.has(face)
-    :cracked(partner) => cracked.get(face) is some(crack) and crack.best.partner.surface == partner
-  }
-}
-
 fn entry_for(mesh: Grid, census: Census, labeling: Labels, cracked: Cracks, face: Face) -> Entry {
   proved require census.is_complete(mesh) and face.is_outer(mesh)
   claim result.fits(mesh, labeling, cracked, face)
@@ -338,23 +296,8 @@ fn entry_for(mesh: Grid, census: Census, labeling: Labels, cracked: Cracks, face
   match take verdict {
     :unconnected(status) => :unconnected(status)
     :connected(neighbor, mapping) => {
-      is_near = rank(face, mapping) < rank(neighbor, mapping.inverse())
+      is_near = near_ends.is_near(face, neighbor, mapping)
       if is_near { :near_end(neighbor.surface, mapping) } else { :far_end }
     }
   }
-}
-
-// Where a side meets itself, the mapping counts before the position, so that a whole patch is at
-// the same end. The position only decides for a mapping that's its own inverse, such as a fold.
-fn rank(face: Face, mapping: Mapping) -> [Int; 9] {
-  image = mapping.follow(Index { i: 0, j: 0, k: 0 })
-  Face { surface, low } = face
-  lead = low.along(leading_axis(surface.side, mapping))
-  [surface.block, Int(surface.side), image.i, image.j, image.k, lead, low.k, low.j, low.i]
-}
-
-// The axis along which near ends come before far ends. A side is cut between its rows, unless the
-// mapping turns a row over onto itself, which would leave that row half near and half far.
-fn leading_axis(side: Side, mapping: Mapping) -> Axis {
-  if mapping.mirrors_a_cell(side.up) { side.across } else { side.up }
 }

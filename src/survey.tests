@@ -1,5 +1,6 @@
 import tasks
 import ./grid { Block }
+import ./indices { Index }
 import ./meshes { at, box, cube, point }
 import ./surfaces { Side }
 
