@@ -4,15 +4,15 @@ import unicode
 import ./connections { Connection }
 import ./indices { Axis, Index }
 import ./surfaces { Face, Patch, Surface }
-import ./survey { Finding, Miss, Survey }
+import ./survey { Finding, CrackedPatch, Survey }
 import ./verdicts { Status, Verdict }
 import ./welding { Refusal }
 
 pub fn text(found: Survey) -> Text {
   var sections = List<Text>()
   if not found.connections.is_empty() { sections.push(connection_table(found.connections)) }
-  if not (found.findings.is_empty() and found.misses.is_empty()) {
-    sections.push(finding_table(found.findings, found.misses))
+  if not (found.findings.is_empty() and found.cracked_patches.is_empty()) {
+    sections.push(finding_table(found.findings, found.cracked_patches))
   }
 
   sections.push(summary(found))
@@ -41,7 +41,7 @@ fn connection_row(connection: Connection) -> List<Text> {
 }
 
 // The faults come last, where a terminal leaves them in sight.
-fn finding_table(findings: [Finding], misses: [Miss]) -> Text {
+fn finding_table(findings: [Finding], cracked_patches: [CrackedPatch]) -> Text {
   var rows: List<List<Text>> = [headings("block side i j k faces note")]
   for finding in findings.sorted_by(finding => Int(kind_of(finding.status))) {
     var row = patch_cells(kind_of(finding.status).word, finding.patch)
@@ -49,9 +49,9 @@ fn finding_table(findings: [Finding], misses: [Miss]) -> Text {
     rows.push(row)
   }
 
-  for miss in misses {
-    var row = patch_cells("cracked", miss.patch)
-    row.push("misses {named(miss.partner)} by {miss.widest_gap}")
+  for cracked_patch in cracked_patches {
+    var row = patch_cells("cracked", cracked_patch.patch)
+    row.push("misses {named(cracked_patch.partner)} by {cracked_patch.widest_gap}")
     rows.push(row)
   }
 
@@ -100,7 +100,7 @@ fn named(surface: Surface) -> Text { "block {surface.block} {surface.side.name}"
 
 fn summary(found: Survey) -> Text {
   connected = 2 * found.connections.sum(connection => connection.patch.face_count())
-  cracked = found.misses.sum(miss => miss.patch.face_count())
+  cracked = found.cracked_patches.sum(cracked_patch => cracked_patch.patch.face_count())
   total = connected + cracked + found.findings.sum(finding => finding.patch.face_count())
   var line = "# {total} outer faces: {connected} connected"
   for kind in Kind.all {

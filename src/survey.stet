@@ -25,23 +25,24 @@ spec fn Finding.fits(self, mesh: Grid, labeling: Labels, limit: Limit?) -> Bool 
 }
 
 // A patch of cracked faces whose partners are all on one side of one block.
-pub data Miss { patch: Patch, partner: Surface, widest_gap: Int }
+pub data CrackedPatch { patch: Patch, partner: Surface, widest_gap: Int }
 
-spec fn Miss.fits(self, mesh: Grid, labeling: Labels, limit: Limit?) -> Bool {
+spec fn CrackedPatch.fits(self, mesh: Grid, labeling: Labels, limit: Limit?) -> Bool {
   @patch.is_outer(mesh)
     and (every face: Face {
       if @patch.has_face(face) {
         any gap: Int {
-          misses_by(mesh, labeling, limit, face, @partner, gap) and gap <= @widest_gap
+          has_partner(mesh, labeling, limit, face, @partner, gap) and gap <= @widest_gap
         }
       }
     })
     and any face: Face {
-      @patch.has_face(face) and misses_by(mesh, labeling, limit, face, @partner, @widest_gap)
+      @patch.has_face(face) and has_partner(mesh, labeling, limit, face, @partner, @widest_gap)
     }
 }
 
-spec fn misses_by(
+// Whether the face is cracked, and its partner is on this surface and this far from it.
+spec fn has_partner(
   mesh: Grid,
   labeling: Labels,
   limit: Limit?,
@@ -60,7 +61,7 @@ spec fn misses_by(
 pub data Survey {
   connections: List<Connection>,
   findings: List<Finding>,
-  misses: List<Miss>,
+  cracked_patches: List<CrackedPatch>,
   limit: Limit?,
 }
 
@@ -68,7 +69,7 @@ pub data Survey {
 spec fn Survey.fits(self, mesh: Grid, labeling: Labels) -> Bool {
   (every connection in @connections { connection.fits(mesh, labeling) })
     and (every finding in @findings { finding.fits(mesh, labeling, @limit) })
-    and every miss in @misses { miss.fits(mesh, labeling, @limit) }
+    and every each in @cracked_patches { each.fits(mesh, labeling, @limit) }
 }
 
 pub fn Survey.new(mesh: Grid, labeling: Labels, limit: Limit? = none) -> Survey {
@@ -77,13 +78,13 @@ pub fn Survey.new(mesh: Grid, labeling: Labels, limit: Limit? = none) -> Survey 
   claim result.fits(mesh, labeling) and every end in result.ends() { end.fits(mesh, labeling) }
 
   // Every outer face is accounted for once, and nothing else is.
-  claim covers_once(mesh, result.ends(), result.findings, result.misses)
+  claim covers_once(mesh, result.ends(), result.findings, result.cracked_patches)
 
   // No join is missed.
   claim has_every_join(mesh, labeling, result.ends())
 
   // No crack is missed.
-  claim has_every_crack(mesh, labeling, limit, result.misses)
+  claim has_every_crack(mesh, labeling, limit, result.cracked_patches)
 
   // No fault is hidden, and none is made up.
   claim result.has_faults() == not is_all_sound(mesh, labeling, limit)
@@ -99,19 +100,24 @@ pub fn Survey.new(mesh: Grid, labeling: Labels, limit: Limit? = none) -> Survey 
     }
   }
 
-  proof nothing_is_missed(mesh, labeling, limit, ends, survey.findings, survey.misses)
+  proof nothing_is_missed(mesh, labeling, limit, ends, survey.findings, survey.cracked_patches)
   survey
 }
 
 pub fn Survey.has_faults(self) -> Bool {
-  @findings.any(finding => finding.status is :faulty(_)) or not @misses.is_empty()
+  @findings.any(finding => finding.status is :faulty(_)) or not @cracked_patches.is_empty()
 }
 
-spec fn covers_once(mesh: Grid, ends: [Connection], findings: [Finding], misses: [Miss]) -> Bool {
+spec fn covers_once(
+  mesh: Grid,
+  ends: [Connection],
+  findings: [Finding],
+  cracked_patches: [CrackedPatch],
+) -> Bool {
   every face: Face {
     ends.count(end => end.patch.has_face(face))
         + findings.count(finding => finding.patch.has_face(face))
-        + misses.count(miss => miss.patch.has_face(face))
+        + cracked_patches.count(each => each.patch.has_face(face))
       == Int(face.is_outer(mesh))
   }
 }
@@ -130,10 +136,15 @@ spec fn has_every_join(mesh: Grid, labeling: Labels, ends: [Connection]) -> Bool
   }
 }
 
-spec fn has_every_crack(mesh: Grid, labeling: Labels, limit: Limit?, misses: [Miss]) -> Bool {
+spec fn has_every_crack(
+  mesh: Grid,
+  labeling: Labels,
+  limit: Limit?,
+  cracked_patches: [CrackedPatch],
+) -> Bool {
   every face: Face {
     if cracks.is_cracked(mesh, labeling, limit, face) {
-      any miss in misses { miss.patch.has_face(face) }
+      any each in cracked_patches { each.patch.has_face(face) }
     }
   }
 }
@@ -156,7 +167,7 @@ fn Survey.ends(self) -> List<Connection> {
 }
 
 fn Survey.passes_audit(self, mesh: Grid) -> Bool {
-  claim if result { covers_once(mesh, @ends(), @findings, @misses) }
+  claim if result { covers_once(mesh, @ends(), @findings, @cracked_patches) }
   claim if result {
     every end in @ends() { audit.points_agree(mesh, end) }
   }
@@ -164,7 +175,7 @@ fn Survey.passes_audit(self, mesh: Grid) -> Bool {
   ends = @ends()
   patches = ends.map(end => end.patch)
     + @findings.map(finding => finding.patch)
-    + @misses.map(miss => miss.patch)
+    + @cracked_patches.map(each => each.patch)
   audit.covers_each_face_once(mesh, patches) and ends.all(end => audit.points_agree(mesh, end))
 }
 
@@ -173,7 +184,7 @@ fn gather(mesh: Grid, labeling: Labels, limit: Limit?) -> Survey {
 
   census = Census(mesh)
   cracked = cracks.find(mesh, census, labeling, limit)
-  var survey = Survey { connections: [], findings: [], misses: [], limit }
+  var survey = Survey { connections: [], findings: [], cracked_patches: [], limit }
   for surface in surfaces.all(mesh) {
     survey.add_side(mesh, census, labeling, cracked, surface.whole(mesh))
   }
@@ -230,9 +241,9 @@ fn Survey.add_side(
       :far_end => {}
       :unconnected(status) => @findings.push(Finding { patch, status })
       :cracked(partner) => {
-        miss = Miss { patch, partner, widest_gap: widest_gap(cracked, patch) }
-        proof cracks_make_a_miss(mesh, labeling, @limit, cracked, miss)
-        @misses.push(miss)
+        gathered = CrackedPatch { patch, partner, widest_gap: widest_gap(cracked, patch) }
+        proof cracks_make_a_patch(mesh, labeling, @limit, cracked, gathered)
+        @cracked_patches.push(gathered)
       }
     }
   }
