@@ -181,6 +181,27 @@ pub fn folded(fold: Fold, low: (Int, Int), high: (Int, Int), overlaps: Bool = fa
   })
 }
 
+// A slab whose kmin has two rectangles of points, both 3 by 4, that are made to coincide. The
+// second's cells hang below them, unless they're to overlap the first's.
+pub fn seamed(
+  start: [Int; 2],
+  is_swapped: Bool,
+  flips_i: Bool,
+  flips_j: Bool,
+  overlaps: Bool = false,
+) -> Grid {
+  slab = block(at(9, 9, 2), (i, j, k) => {
+    (u, v) = if is_swapped { (j - start[1], i - start[0]) } else { (i - start[0], j - start[1]) }
+    if (k == 1 or not overlaps) and 0 <= u <= 2 and 0 <= v <= 3 {
+      point(if flips_i { 3 - u } else { 1 + u }, if flips_j { 5 - v } else { 2 + v }, 3 - 2 * k)
+    } else {
+      point(i, j, k)
+    }
+  })
+
+  Grid { blocks: [slab] }
+}
+
 pub fn as_plot3d(mesh: Grid) -> Text {
   var text = "{mesh.blocks.size}\n"
   for part in mesh.blocks { text.add("{part.last.i} {part.last.j} {part.last.k}\n") }

@@ -1,9 +1,24 @@
 import ./grid { Block }
 import ./meshes { at, bar, brick, bridged, point }
+import ./model { Tag }
+import ./random_meshes { Warp, cracked_case, labels_for, rounded_lattice, thin_layer }
+import ./report
 
 fn welded(blocks: List<Block>, limit: Limit, label_text: Str = "") -> List<Block> {
   mesh = Grid { blocks }
   weld(mesh, labels.parse(label_text, mesh), limit).mesh.blocks
+}
+
+fn expect_same_weld(mesh: Grid, tags: [Tag], limit: Limit) -> model.Outcome {
+  expected = model.weld(mesh, tags, limit)
+  labeling = labels_for(mesh, tags)
+  moved = weld(mesh, labeling, limit) catch e {
+    expect expected is :refused(words) and report.reason(e).contains(words)
+    return expected
+  }
+
+  expect expected == :welded(moved.mesh, moved.point_count)
+  expected
 }
 
 test "the later block moves to the earlier one, however it's turned" {
@@ -77,4 +92,28 @@ test "a spoiled edge is given as the reason before a collapsed block, even a low
   [left, right, bridge] = bridged()[..] else panic("there are three blocks")
   expect welded([left, right, meshes.barbed_line()], 1) fails :collapsed_block(3)
   expect welded([left, right, meshes.barbed_line(), bridge], 1) fails :spoiled_edge(4, _)
+}
+
+test "a weld agrees with the model" (warp: Warp, seed: Int) {
+  set_time_limit(120s)
+  for (mesh, tags, limit) in [cracked_case(warp, seed), rounded_lattice(seed), thin_layer(seed)] {
+    _ = expect_same_weld(mesh, tags, limit)
+  }
+}
+
+test "the random meshes are welded, and refused for every reason" {
+  set_time_limit(120s)
+  var seen = List<model.Outcome>()
+  for seed in 0..60 {
+    for (mesh, tags, limit) in Warp.all.map(warp => cracked_case(warp, seed))
+        + [rounded_lattice(seed), thin_layer(seed)] {
+      seen.push(expect_same_weld(mesh, tags, limit))
+    }
+  }
+
+  expect seen.count(outcome => outcome is :welded(_, count) and count > 0) >= 30
+  for words in ["is tied", "would move", "wouldn't be connected", "would change", "edge", "every"] {
+    is_seen = seen.any(outcome => outcome is :refused(given) and given.contains(words))
+    expect (words, is_seen) == (words, true)
+  }
 }
