@@ -63,7 +63,7 @@ fn vector(from: Point, to: Point) -> List<Integer> {
   [(from.x, to.x), (from.y, to.y), (from.z, to.z)].map(((a, b)) => Integer.from_int(b).sub_int(a))
 }
 
-fn is_flat(ring: [Point]) -> Bool {
+fn is_collapsed(ring: [Point]) -> Bool {
   ring[0] == ring[2] or ring[1] == ring[3] or [0, 1, 2, 3].all(n => {
     (a, b, c) = (ring[n], ring[(n + 1) % 4], ring[(n + 2) % 4])
     (u, v) = (vector(a, b), vector(a, c))
@@ -133,7 +133,7 @@ pub fn describe_all(mesh: Grid, tags: [Tag]) -> Map<Outer, Text> {
   for n, own in known {
     var others = List<Known>()
     for m, other in known {
-      if m != n and sorted[m] == sorted[n] and not is_flat(other.ring) { others.push(other) }
+      if m != n and sorted[m] == sorted[n] and not is_collapsed(other.ring) { others.push(other) }
     }
 
     descriptions[own.face] = describe(own, others)
@@ -143,7 +143,7 @@ pub fn describe_all(mesh: Grid, tags: [Tag]) -> Map<Outer, Text> {
 }
 
 fn describe(own: Known, others: [Known]) -> Text {
-  if is_flat(own.ring) { return "collapsed" }
+  if is_collapsed(own.ring) { return "collapsed" }
   if own.marks[..] is [(first, _), (second, _), ..] {
     if first == second {
       return "multiply-claimed is labeled {first} both with and without thin"
@@ -197,7 +197,7 @@ fn fits(own: Known, other: Known, limit: Int) -> List<Fit> {
 
 // Returns each cracked face's fits that have its least gap, in order of block and side.
 pub fn cracks_in(mesh: Grid, tags: [Tag], limit: Int) -> Map<Outer, List<Fit>> {
-  known = know_all(mesh, tags).filter(each => not is_flat(each.ring))
+  known = know_all(mesh, tags).filter(each => not is_collapsed(each.ring))
   sorted = known.map(each => each.ring.sorted())
   loose = known.filter(each => {
     corners = each.ring.sorted()

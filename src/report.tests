@@ -1,33 +1,17 @@
-// Reads the printed report back as a user would, and compares it face by face with a slow model.
-// The model and the reading use none of the program's geometry.
+// Compares the printed report, face by face, with the slow model.
 import ./cracks { Limit }
 import ./grid { Grid }
 import ./meshes { Fold, as_plot3d, seamed }
 import ./model { Outer, Range, Tag, corner_indices, position, side_names }
 import ./random_meshes { Warp, cracked_case, labels_for, magnified, random_case, random_pair }
+import ./report_reader { description, follow, number, read_range, read_rows }
 
-fn number(word: Str) -> Int { word.to_int() else panic("not a number") }
+const all_kinds: List<Text> = ["connected", "labeled", "collapsed", "unmatched", "multiply-claimed"]
+const kinds_with_gap: List<Text> = all_kinds + ["cracked"]
+const clash_notes: List<Text> = ["overlaps", "at a flat cell"]
 
-// Reads five words of a row: a block, a side and three ranges.
-fn read_range(words: [Str]) -> Range {
-  var from = [0; 3], to = [0; 3]
-  for axis in 0..3 {
-    ends = words[2 + axis].split(':').list()
-    (from[axis], to[axis]) = (number(ends[0]), number(ends[1]))
-  }
-
-  side = side_names.find_where(name => name == words[1]) else panic("not a side")
-  Range { block: number(words[0]), side, from, to }
-}
-
-fn follow(row: [Str], index: [Int; 3]) -> [Int; 3] {
-  start = read_range(row[1..6]).from
-  var image = read_range(row[7..12]).from
-  for axis, word in row[12..] {
-    image[Int(word[1] - 'i')] += (index[axis] - start[axis]) * if word[0] == '-' { -1 } else { 1 }
-  }
-
-  image
+fn is_fault(described: Str) -> Bool {
+  ["unmatched", "multiply-claimed", "cracked"].any(kind => described.starts_with(kind))
 }
 
 fn expect_true_connection(mesh: Grid, there: [Str], back: [Str]) {
@@ -47,17 +31,6 @@ fn expect_true_connection(mesh: Grid, there: [Str], back: [Str]) {
   outside[near.side / 2] += if near.side % 2 == 0 { -1 } else { 1 }
   inside[far.side / 2] += if far.side % 2 == 0 { 1 } else { -1 }
   expect follow(there, outside) == inside
-}
-
-// A row's kind, followed by its note, or by its donor if it's connected. A gap is left out.
-fn description(row: [Str]) -> Text {
-  if row[0] == "cracked" { return "cracked {row[7..11].join(" ")}" }
-  rest = if row[0] == "connected" { row[7..9] } else { row[7..] }
-  "{row[0]} {rest.join(" ")}".trim()
-}
-
-fn is_fault(described: Str) -> Bool {
-  ["unmatched", "multiply-claimed", "cracked"].any(kind => described.starts_with(kind))
 }
 
 // A connection is listed under the lower of its two sides, and the way back follows it.
@@ -119,8 +92,7 @@ fn expect_agreement(mesh: Grid, tags: [Tag], limit: Limit? = none) -> Map<Outer,
   read = meshes.read_grid(as_plot3d(mesh))
   found = Survey(read, labels_for(read, tags), limit)
   printed = text(found)
-  rows =
-    printed.lines().map(line => line.words().list()).filter(row => (row.first() else "#") != "#")
+  rows = read_rows(printed)
   var kinds = Map<Outer, Text>()
   for n, row in rows {
     if row[0] == "connected" { expect_true_connection(mesh, row, rows[n ^ 1]) }
@@ -155,10 +127,6 @@ fn expect_agreement(mesh: Grid, tags: [Tag], limit: Limit? = none) -> Map<Outer,
   expect printed.ends_with("# {kinds.size} outer faces: {counts.join(", ")}\n")
   kinds
 }
-
-const all_kinds: List<Text> = ["connected", "labeled", "collapsed", "unmatched", "multiply-claimed"]
-const kinds_with_gap: List<Text> = all_kinds + ["cracked"]
-const clash_notes: List<Text> = ["overlaps", "at a flat cell"]
 
 test "the report agrees with the model" (warp: Warp, seed: Int) {
   set_time_limit(120s)
