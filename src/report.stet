@@ -8,14 +8,27 @@ import ./survey { Finding, CrackedPatch, Survey }
 import ./verdicts { Status, Verdict }
 import ./welding { Refusal }
 
+// The kinds of face, in the order that they're listed and counted. The faults come last, where a
+// terminal leaves them in sight.
+table Kind         | word: Str          | needs_gap: Bool {
+  connected        | "connected"        | false
+  labeled          | "labeled"          | false
+  collapsed        | "collapsed"        | false
+  unmatched        | "unmatched"        | false
+  multiply_claimed | "multiply-claimed" | false
+  cracked          | "cracked"          | true
+}
+
+// What the report says of a patch that isn't connected.
+data Listing { kind: Kind, patch: Patch, note: Text? }
+
 pub fn text(found: Survey) -> Text {
+  listings = list_unconnected(found)
+  last_line = summary(found.connections, listings, has_gap: found.limit is not none)
   var sections = List<Text>()
   if not found.connections.is_empty() { sections.push(connection_table(found.connections)) }
-  if not (found.findings.is_empty() and found.cracked_patches.is_empty()) {
-    sections.push(finding_table(found.findings, found.cracked_patches))
-  }
-
-  sections.push(summary(found))
+  if not listings.is_empty() { sections.push(unconnected_table(listings)) }
+  sections.push(last_line)
   sections.join("\n")
 }
 
@@ -33,41 +46,43 @@ fn connection_table(connections: [Connection]) -> Text {
 // The donor's range starts at the image of the patch's first point, so it may run backward.
 fn connection_row(connection: Connection) -> List<Text> {
   Connection { patch, donor, mapping } = connection
-  var row = patch_cells("connected", patch)
+  var row = patch_cells(:connected, patch)
   row.append(range_cells(donor, mapping.follow(patch.low), mapping.follow(patch.high)))
   directions = Axis.all.map(axis => mapping.transform.of_axis(axis))
   row.push(directions.map(to => "{if to.is_reversed { "-" } else { "+" }}{to.axis.name}").join(" "))
   row
 }
 
-// The faults come last, where a terminal leaves them in sight.
-fn finding_table(findings: [Finding], cracked_patches: [CrackedPatch]) -> Text {
+fn unconnected_table(take listings: List<Listing>) -> Text {
   var rows: List<List<Text>> = [headings("block side i j k faces note")]
-  for finding in findings.sorted_by(finding => Int(kind_of(finding.status))) {
-    var row = patch_cells(kind_of(finding.status).word, finding.patch)
-    if note(finding.status) is some(words) { row.push(words) }
-    rows.push(row)
-  }
-
-  for cracked_patch in cracked_patches {
-    var row = patch_cells("cracked", cracked_patch.patch)
-    row.push("misses {named(cracked_patch.partner)} by {cracked_patch.widest_gap}")
+  for listing in take listings {
+    var row = patch_cells(listing.kind, listing.patch)
+    if take listing.note is some(words) { row.push(words) }
     rows.push(row)
   }
 
   unicode.format_table(rows, [])
 }
 
-table Kind         | word: Str {
-  labeled          | "labeled"
-  collapsed        | "collapsed"
-  unmatched        | "unmatched"
-  multiply_claimed | "multiply-claimed"
+fn list_unconnected(found: Survey) -> List<Listing> {
+  var listings = found.findings.map(list_finding) + found.cracked_patches.map(list_cracked)
+  listings.sort_by_int(listing => Int(listing.kind))
+  listings
+}
+
+fn list_finding(finding: Finding) -> Listing {
+  Listing { kind: kind_of(finding.status), patch: finding.patch, note: note(finding.status) }
+}
+
+fn list_cracked(cracked: CrackedPatch) -> Listing {
+  CrackedPatch { patch, partner, widest_gap } = cracked
+  Listing { kind: :cracked, patch, note: "misses {named(partner)} by {widest_gap}" }
 }
 
 fn kind_of(status: Status) -> Kind {
   // A fault is never listed as a sound face, or a sound face as a fault.
   claim (result.word is "unmatched" | "multiply-claimed") == (status is :faulty(_))
+  claim (result.word is "labeled" | "collapsed") == (status is not :faulty(_))
 
   match status {
     :labeled(_) => :labeled
@@ -98,25 +113,20 @@ fn note(status: Status) -> Text? {
 
 fn named(surface: Surface) -> Text { "block {surface.block} {surface.side.name}" }
 
-fn summary(found: Survey) -> Text {
-  connected = 2 * found.connections.sum(connection => connection.patch.face_count())
-  cracked = found.cracked_patches.sum(cracked_patch => cracked_patch.patch.face_count())
-  total = connected + cracked + found.findings.sum(finding => finding.patch.face_count())
-  var line = "# {total} outer faces: {connected} connected"
-  for kind in Kind.all {
-    of_kind = found.findings.filter(finding => kind_of(finding.status) == kind)
-    line.add(", {of_kind.sum(finding => finding.patch.face_count())} {kind.word}")
-  }
+fn summary(connections: [Connection], listings: [Listing], has_gap: Bool) -> Text {
+  var counts = List.filled(Kind.all.size, 0)
+  counts[Int(Kind.connected)] = 2 * connections.sum(connection => connection.patch.face_count())
+  for listing in listings { counts[Int(listing.kind)] += listing.patch.face_count() }
 
-  if found.limit is not none { line.add(", {cracked} cracked") }
-
-  line + "\n"
+  kinds = Kind.all.filter(kind => has_gap or not kind.needs_gap)
+  parts = kinds.map(kind => "{counts[Int(kind)]} {kind.word}")
+  "# {counts.sum()} outer faces: {parts.join(", ")}\n"
 }
 
 fn headings(names: Str) -> List<Text> { "# {names}".words().map(name => "{name}") }
 
-fn patch_cells(kind: Str, patch: Patch) -> List<Text> {
-  var cells: List<Text> = [kind]
+fn patch_cells(kind: Kind, patch: Patch) -> List<Text> {
+  var cells: List<Text> = [kind.word]
   cells.append(range_cells(patch.surface, patch.low, patch.high))
   cells.push("{patch.face_count()}")
   cells
