@@ -1,5 +1,6 @@
-// The shape of one cell face. All of the arithmetic is exact, for any 64-bit coordinates.
+// The shape of one cell face.
 import ./grid { Point }
+import ./space { Vector }
 
 // A face's corners, in order around its edge.
 pub data Quad { corners: [Point; 4] }
@@ -114,38 +115,8 @@ pub proof fn keys_are_equal(a: Quad, b: Quad) {
   claim (a.key() == b.key()) == is_permutation(a.corners, b.corners)
 }
 
-// The difference between two coordinates.
-type Span = i128 where -(1 << 64) < it < 1 << 64
-
 fn is_on_line(point: Point, start: Point, end: Point) -> Bool {
   claim result == are_in_line(start, point, end)
 
-  (x, y, z) = spans(start, point)
-  (line_x, line_y, line_z) = spans(start, end)
-  are_equal_products(x, line_y, y, line_x)
-    and are_equal_products(y, line_z, z, line_y)
-    and are_equal_products(z, line_x, x, line_z)
-}
-
-fn spans(from: Point, to: Point) -> (Span, Span, Span) {
-  (i128(to.x) - from.x, i128(to.y) - from.y, i128(to.z) - from.z)
-}
-
-// A product may need 129 bits, so this compares the high and the low parts separately.
-fn are_equal_products(a: Span, b: Span, c: Span, d: Span) -> Bool {
-  claim result == (a * b == c * d)
-  claim never panics
-
-  base: i128 = 1 << 32
-  high = product(a, b / base) - product(c, d / base)
-  low = product(a, b % base) - product(c, d % base)
-  low % base == 0 and high == -(low / base)
-}
-
-type HalfSpan = i128 where -(1 << 32) < it < 1 << 32
-
-fn product(a: Span, b: HalfSpan) -> i128 {
-  claim result == a * b and -(1 << 96) < result < 1 << 96
-
-  a * b
+  space.are_parallel(Vector.between(start, point), Vector.between(start, end))
 }

@@ -28,6 +28,8 @@ pub spec fn ExactVector.cross(self, other: ExactVector) -> ExactVector {
   }
 }
 
+pub spec fn ExactVector.is_zero(self) -> Bool { self == ExactVector { x: 0, y: 0, z: 0 } }
+
 spec fn triple(u: ExactVector, v: ExactVector, w: ExactVector) -> Int { u.cross(v).dot(w) }
 
 // It's wide enough for the sum of four differences between coordinates.
@@ -45,10 +47,11 @@ pub fn Vector.plus(self, other: Vector) -> Vector {
   Vector { x: @x + other.x, y: @y + other.y, z: @z + other.z }
 }
 
+// A product of lengths may not fit in an i128, so each is worked out as in long multiplication,
+// with two digits of this base for a length. A big.Integer would allocate at every step.
 const base: i128 = 1 << 33
 
-// Returns the sign of (u × v) · w. That number may need 200 bits, so it's worked out as in long
-// multiplication, with two digits for each length. A big.Integer would allocate at every step.
+// Returns the sign of (u × v) · w, which may need 200 bits.
 pub fn orientation(u: Vector, v: Vector, w: Vector) -> Int {
   claim result == triple(u.exact(), v.exact(), w.exact()).sign()
   claim never panics
@@ -65,7 +68,7 @@ pub fn orientation(u: Vector, v: Vector, w: Vector) -> Int {
   )
 }
 
-// Returns the sign of u · v, which may need 135 bits, and is worked out in the same way.
+// Returns the sign of u · v, which may need 135 bits.
 pub fn alignment(u: Vector, v: Vector) -> Int {
   claim result == u.exact().dot(v.exact()).sign()
   claim never panics
@@ -73,6 +76,17 @@ pub fn alignment(u: Vector, v: Vector) -> Int {
   (u1, u0) = u.digits()
   (v1, v0) = v.digits()
   sign_of_columns(0, u1.dot(v1), u1.dot(v0) + u0.dot(v1), u0.dot(v0))
+}
+
+// Whether u × v is zero, as it is if either vector is.
+pub fn are_parallel(u: Vector, v: Vector) -> Bool {
+  claim result == u.exact().cross(v.exact()).is_zero()
+  claim never panics
+
+  (v1, v0) = v.digits()
+  columns_cancel(determinant(u.x, u.y, v1.x, v1.y), determinant(u.x, u.y, v0.x, v0.y))
+    and columns_cancel(determinant(u.y, u.z, v1.y, v1.z), determinant(u.y, u.z, v0.y, v0.z))
+    and columns_cancel(determinant(u.z, u.x, v1.z, v1.x), determinant(u.z, u.x, v0.z, v0.x))
 }
 
 type Digit = Int where -base < it < base
@@ -99,20 +113,27 @@ fn ShortVector.dot(self, other: ShortVector) -> i128 {
   i128(@x) * other.x + i128(@y) * other.y + i128(@z) * other.z
 }
 
+fn determinant(a: Length, b: Length, c: Digit, d: Digit) -> i128 {
+  claim result == a * d - b * c
+
+  product(a, d) - product(b, c)
+}
+
 fn volume(u: ShortVector, v: ShortVector, w: ShortVector) -> i128 {
   claim result == triple(u.exact(), v.exact(), w.exact()) and -(1 << 102) < result < 1 << 102
 
-  prism(i128(u.y) * v.z - i128(u.z) * v.y, w.x)
-    + prism(i128(u.z) * v.x - i128(u.x) * v.z, w.y)
-    + prism(i128(u.x) * v.y - i128(u.y) * v.x, w.z)
+  product(i128(u.y) * v.z - i128(u.z) * v.y, w.x)
+    + product(i128(u.z) * v.x - i128(u.x) * v.z, w.y)
+    + product(i128(u.x) * v.y - i128(u.y) * v.x, w.z)
 }
 
-type Area = i128 where -(1 << 67) < it < 1 << 67
+// It's wide enough for a length, or for the difference between two products of digits.
+type Factor = i128 where -(1 << 67) < it < 1 << 67
 
-fn prism(area: Area, height: Digit) -> i128 {
-  claim result == area * height and -(1 << 100) < result < 1 << 100
+fn product(factor: Factor, digit: Digit) -> i128 {
+  claim result == factor * digit and -(1 << 100) < result < 1 << 100
 
-  area * height
+  factor * digit
 }
 
 // Once the carries are done, the highest digit that isn't zero outweighs all of those below it.
@@ -128,6 +149,13 @@ fn sign_of_columns(c3: i128, c2: i128, c1: i128, c0: i128) -> Int {
   }
 
   0
+}
+
+// This runs for every face, and is quicker than asking for the columns' sign.
+fn columns_cancel(c1: i128, c0: i128) -> Bool {
+  claim result == (c1 * base + c0 == 0)
+
+  c0 % base == 0 and c1 == -(c0 / base)
 }
 
 proof fn columns_add_up(

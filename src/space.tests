@@ -22,3 +22,12 @@ test "vectors of any length are told from a right angle that they miss by 1" {
   expect alignment(vector(size, size - 1, 1), vector(1 - size, size, miss)) == miss
   expect alignment(vector(size, size, size), vector(size * miss, size * miss, size * miss)) == miss
 }
+
+test "vectors of any length are told from parallel ones that they miss by 1" {
+  size: Length = each(2, base - 1, base, 1 << 64, longest - 1)
+  miss = each(-1, 0, 1)
+  (a, b, c, d) = (size, size - 1, -size, 1 - size + miss)
+  expect are_parallel(vector(a, b, 0), vector(c, d, 0)) == (miss == 0)
+  expect are_parallel(vector(0, a, b), vector(0, c, d)) == (miss == 0)
+  expect are_parallel(vector(b, 0, a), vector(d, 0, c)) == (miss == 0)
+}

@@ -40,11 +40,9 @@ proof fn depth_points_up(cell: Cell, origin: Point, up: ExactVector) {
   claim if cell.stands_on(origin, up) { up.dot(cell.exact_depth()) > 0 }
 }
 
-spec fn is_zero(vector: ExactVector) -> Bool { vector == ExactVector { x: 0, y: 0, z: 0 } }
-
 proof fn normal_is_upright(u: ExactVector, v: ExactVector, up: ExactVector) {
   require up.dot(u) == 0, up.dot(v) == 0
-  claim is_zero(u.cross(v).cross(up))
+  claim u.cross(v).cross(up).is_zero()
 }
 
 // Parallel vectors agree on whether two others point to the same side.
@@ -54,7 +52,7 @@ proof fn parallels_agree(
   here: ExactVector,
   there: ExactVector,
 ) {
-  require not is_zero(along), is_zero(along.cross(up)), up.dot(here) > 0
+  require not along.is_zero(), along.cross(up).is_zero(), up.dot(here) > 0
   claim along.dot(here) != 0
   claim along.dot(there).sign() == along.dot(here).sign() * up.dot(there).sign()
 
