@@ -28,10 +28,32 @@ Options is cli.Cli {
   grid as "GRID", labels as "-l --labels FILE", gap as "--gap D"
 }
 
-const sound: u8 = 0
-const has_faults: u8 = 1
-const input_refused: u8 = 2
-const output_lost: u8 = 3
+spec fn Options.wants_weld(self) -> Bool { not @weld.is_empty() }
+
+// std/cli lets a Bool flag be repeated even with `reject_repeats`, so `weld` is a List whose uses
+// are counted here. It also says that any List can be repeated, so `print_help` takes that out.
+fn read_options() -> Options {
+  claim every cli.read<Options> returned given {
+    if given.weld.size > 1 { fails } else { succeeds and identical(result, given) }
+  }
+
+  options = cli.read<Options>("gridmatch", reject_repeats: true, prints_help: false)
+  if options.weld.size > 1 { fail cli.invalid("gridmatch", "--weld was given twice") }
+  options
+}
+
+fn print_help(lines: [LogLine]) -> u8 {
+  for line in lines {
+    Console.print(line.unquoted().trim_suffix(" (can be repeated)"))
+  }
+
+  0
+}
+
+const exit_sound: u8 = 0
+const exit_faulty: u8 = 1
+const exit_refused: u8 = 2  // It's for an input or a weld.
+const exit_output_lost: u8 = 3
 
 // An input that couldn't be read, or has a mistake in it.
 data Refused { message: Text }
@@ -61,19 +83,25 @@ fn read_grid(file: cli.FileOrDash) -> Grid {
   // A grid that's well formed is refused just if it has a wholly collapsed block.
   claim every plot3d.Reader.finish returned mesh { fails == collapse.has_collapsed_block(mesh) }
 
-  reading(file.file()?.text() else "standard input", () => {
-    var reader = plot3d.Reader()
-    io.reader_or_stdin(file.path()).each_line(text => {
-      for line in input.split_at_breaks(text) { reader.add_line(line) }
-    })
+  name = file.file()?.text() else "standard input"
+  mesh = reading(name, () => parse_grid(file))
+  refuse_collapsed_block(name, mesh)
+  mesh
+}
 
-    mesh = reader.finish()
-    if collapse.first_collapsed_block(mesh) is some(block) {
-      fail input.Invalid { line: none, message: "every outer face of block {block} is collapsed" }
-    }
-
-    mesh
+fn parse_grid(file: cli.FileOrDash) -> Grid {
+  var reader = plot3d.Reader()
+  io.reader_or_stdin(file.path()).each_line(text => {
+    for line in input.split_at_breaks(text) { reader.add_line(line) }
   })
+
+  reader.finish()
+}
+
+fn refuse_collapsed_block(name: Str, mesh: Grid) {
+  if collapse.first_collapsed_block(mesh) is some(block) {
+    fail Refused { message: "{name}: every outer face of block {block} is collapsed" }
+  }
 }
 
 fn read_labels(file: cli.File?, mesh: Grid) -> Labels {
@@ -101,28 +129,19 @@ fn read_inputs(options: Options) -> (Grid, Labels) {
 }
 
 fn exit_code(found: Survey) -> u8 {
-  if found.has_faults() { has_faults } else { sound }
+  if found.has_faults() { exit_faulty } else { exit_sound }
 }
 
 fn refuse(message: Str) -> u8 {
   claim result == 2
 
-  io.report(input_refused, "gridmatch: {system.unquoted_line(message)}")
+  io.report(exit_refused, "gridmatch: {system.unquoted_line(message)}")
 }
 
 fn report_lost_output(error: io.Error) -> u8 {
   claim result == 3
 
-  io.report(output_lost, "gridmatch: the output is incomplete: {error}")
-}
-
-// std/cli says that any List can be repeated, but `weld` is only one so that a repeat is noticed.
-fn print_help(lines: [LogLine]) -> u8 {
-  for line in lines {
-    Console.print(line.unquoted().trim_suffix(" (can be repeated)"))
-  }
-
-  0
+  io.report(exit_output_lost, "gridmatch: the output is incomplete: {error}")
 }
 
 fn print_report(found: Survey) -> u8 {
@@ -155,12 +174,9 @@ fn print_welded(mesh: Grid, labeling: Labels, limit: Limit) -> u8 {
 
 fn main() -> u8 {
   // A valid command line always leads to reading both inputs, unless one is refused.
-  claim cli.read<Options> called
-  claim after cli.read<Options>(_, _, _, _, _) returned given {
-    given.weld.size > 1
-      or read_grid failed _
-      or read_labels failed _
-      or (read_grid returned _ and read_labels returned _)
+  claim read_options called and cli.read<Options> called
+  claim after read_options() returned _ {
+    read_grid failed _ or read_labels failed _ or (read_grid returned _ and read_labels returned _)
   }
 
   // A refused input ends the run with 2, and no report is made.
@@ -175,7 +191,7 @@ fn main() -> u8 {
   claim every cli.read<Options> returned given {
     every read_grid returned grid_read {
       every read_labels returned labels_read {
-        given.weld.size == 1
+        given.wants_weld()
           or result
             == if io.with_stdout failed _ {
               3
@@ -187,8 +203,8 @@ fn main() -> u8 {
   }
 
   // With --weld, it's the inputs as they were read that are welded, and that gives the exit code.
-  claim after cli.read<Options>(_, _, _, _, _) returned given {
-    given.weld.size != 1
+  claim after read_options() returned given {
+    not given.wants_weld()
       or read_grid failed _
       or read_labels failed _
       or (report.text never called
@@ -203,21 +219,16 @@ fn main() -> u8 {
   // Without --weld, what's printed is the survey's whole report, and nothing else.
   claim every cli.read<Options> returned given {
     every Survey.new returned surveyed {
-      given.weld.size == 1 or result == 3 or io.printed() == report.text(surveyed).bytes
+      given.wants_weld() or result == 3 or io.printed() == report.text(surveyed).bytes
     }
   }
 
-  options = cli.read<Options>("gridmatch", reject_repeats: true, prints_help: false) catch e {
+  options = read_options() catch e {
     return if e.reason is :help { print_help(e.help) } else { cli.report(e) }
   }
 
-  // The flag's uses are counted, since `reject_repeats` only covers options that take a value.
-  if options.weld.size > 1 {
-    return cli.report(cli.invalid("gridmatch", "--weld was given twice"))
-  }
-
   (mesh, labeling) = read_inputs(options) catch e { return refuse(e.message) }
-  if options.weld.size == 1 and options.gap is some(limit) {
+  if not options.weld.is_empty() and options.gap is some(limit) {
     return print_welded(mesh, labeling, limit)
   }
 

@@ -37,7 +37,8 @@ test "the help says that an option can be repeated just if it can" with scenario
 
 test "--weld needs a gap, and may be given only once" with scenarios {
   with_grid([bar(0, 10)], () => {
-    expect run_command("grid --weld") == refused("--weld needs --gap (see --help)")
+    expect run_command(each("grid --weld", "grid --weld --weld"))
+      == refused("--weld needs --gap (see --help)")
     expect run_command("grid --gap 1 --weld --weld")
       == refused("--weld was given twice (see --help)")
   })
