@@ -163,13 +163,13 @@ fn print_welded(mesh: Grid, labeling: Labels, limit: Limit) -> u8 {
     result == Int(not survey.is_all_sound(printed, labeling, none))
   }
 
-  moved = welding.weld(mesh, labeling, limit) catch e {
+  welded = welding.weld(mesh, labeling, limit) catch e {
     return refuse("can't weld: {report.reason(e)}")
   }
 
-  code = exit_code(Survey(moved.mesh, labeling))
-  print_grid(moved.mesh) catch e { return report_lost_output(e) }
-  io.report(code, "gridmatch: points moved: {moved.point_count}")
+  code = exit_code(Survey(welded.mesh, labeling))
+  print_grid(welded.mesh) catch e { return report_lost_output(e) }
+  io.report(code, "gridmatch: points moved: {welded.point_count}")
 }
 
 fn main() -> u8 {

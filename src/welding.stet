@@ -22,6 +22,11 @@ pub type Refusal =
   | spoiled_edge(block: Int, edge: Edge)
   | collapsed_block(Int)
 
+spec fn keeps_sizes(mesh: Grid, mended: Grid) -> Bool {
+  mended.blocks.size == mesh.blocks.size
+    and every n, block in mesh.blocks { mended.blocks[n].last == block.last }
+}
+
 // Whether the blocks keep their sizes, and no point moves by more than the limit.
 spec fn stays_close(mesh: Grid, mended: Grid, limit: Limit) -> Bool {
   mended.blocks.size == mesh.blocks.size and every n, block in mesh.blocks {
@@ -89,35 +94,22 @@ pub spec fn mends(mesh: Grid, mended: Grid, labeling: Labels, limit: Limit) -> B
     }
 }
 
+// Each step that can refuse the weld has a line here, and the first to do so gives the reason.
 pub fn weld(mesh: Grid, labeling: Labels, limit: Limit) -> Moved {
   claim if succeeds { mends(mesh, result.mesh, labeling, limit) }
 
   census = Census(mesh)
   cracked = cracks.find(mesh, census, labeling, limit)
   refuse_ties(cracked)
-  linked = linked_corners(mesh, cracked)
-  proof links_lie_on_cracks(mesh, labeling, limit, cracked, linked)
-  moved = linked.merge(mesh, limit) catch e { fail Refusal.too_far(e) }
-  recount = Census(moved.mesh)
-  refuse_open_cracks(moved.mesh, recount, labeling, cracked)
-  sides = surfaces.all(mesh)
-  for done, surface in sides {
-    invariant every face: Face {
-      if face.is_outer(mesh) and sides[..done].has(face.surface) and not cracked.has(face) {
-        keeps_verdict(mesh, moved.mesh, labeling, face)
-      }
-    }
+  welded = move_or_refuse(mesh, labeling, limit, cracked)
 
-    others = surface.whole(mesh).faces().filter(face => not cracked.has(face))
-    refuse_changes(mesh, census, moved.mesh, recount, labeling, others)
-  }
-
-  refuse_spoiled_edges(mesh, moved.mesh)
-  if collapse.first_collapsed_block(moved.mesh) is some(block) {
-    fail Refusal.collapsed_block(block)
-  }
-
-  moved
+  mended = welded.mesh
+  recount = Census(mended)
+  refuse_open_cracks(mended, recount, labeling, cracked)
+  refuse_changed_faces(mesh, census, mended, recount, labeling, cracked)
+  refuse_spoiled_edges(mesh, mended)
+  refuse_collapsed_block(mended)
+  welded
 }
 
 fn refuse_ties(cracked: Cracks) {
@@ -128,6 +120,18 @@ fn refuse_ties(cracked: Cracks) {
     if rival.partner == crack.best.partner { fail Refusal.tied_pairings(face) }
     fail Refusal.tied_partners(face)
   }
+}
+
+// Moves the corners of each crack together, unless a point would have to go too far.
+fn move_or_refuse(mesh: Grid, _labeling: Labels, limit: Limit, cracked: Cracks) -> Moved {
+  proved require cracks.are_all(cracked, mesh, _labeling, limit)
+  claim if succeeds {
+    stays_close(mesh, result.mesh, limit) and only_moves_cracks(mesh, result.mesh, _labeling, limit)
+  }
+
+  linked = linked_corners(mesh, cracked)
+  proof links_lie_on_cracks(mesh, _labeling, limit, cracked, linked)
+  linked.merge(mesh, limit) catch e { fail Refusal.too_far(e) }
 }
 
 fn linked_corners(mesh: Grid, cracked: Cracks) -> Groups {
@@ -168,7 +172,38 @@ fn refuse_open_cracks(mended: Grid, recount: Census, labeling: Labels, cracked: 
   }
 }
 
-fn refuse_changes(
+fn refuse_changed_faces(
+  mesh: Grid,
+  census: Census,
+  mended: Grid,
+  recount: Census,
+  labeling: Labels,
+  cracked: Cracks,
+) {
+  proved require census.is_complete(mesh) and recount.is_complete(mended)
+  proved require keeps_sizes(mesh, mended)
+  claim if succeeds {
+    every face: Face {
+      if face.is_outer(mesh) and not cracked.has(face) {
+        keeps_verdict(mesh, mended, labeling, face)
+      }
+    }
+  }
+
+  sides = surfaces.all(mesh)
+  for done, surface in sides {
+    invariant every face: Face {
+      if face.is_outer(mesh) and sides[..done].has(face.surface) and not cracked.has(face) {
+        keeps_verdict(mesh, mended, labeling, face)
+      }
+    }
+
+    others = surface.whole(mesh).faces().filter(face => not cracked.has(face))
+    refuse_changes_among(mesh, census, mended, recount, labeling, others)
+  }
+}
+
+fn refuse_changes_among(
   mesh: Grid,
   census: Census,
   mended: Grid,
@@ -193,8 +228,7 @@ fn refuse_changes(
 }
 
 fn refuse_spoiled_edges(mesh: Grid, mended: Grid) {
-  proved require mended.blocks.size == mesh.blocks.size
-    and every n, block in mesh.blocks { mended.blocks[n].last == block.last }
+  proved require keeps_sizes(mesh, mended)
   claim succeeds == keeps_edges(mesh, mended)
 
   for n, block in mesh.blocks {
@@ -202,4 +236,10 @@ fn refuse_spoiled_edges(mesh: Grid, mended: Grid) {
       fail Refusal.spoiled_edge(n + 1, edge)
     }
   }
+}
+
+fn refuse_collapsed_block(mended: Grid) {
+  claim fails == collapse.has_collapsed_block(mended)
+
+  if collapse.first_collapsed_block(mended) is some(block) { fail Refusal.collapsed_block(block) }
 }
