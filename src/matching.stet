@@ -174,7 +174,6 @@ pub spec fn is_link(mesh: Grid, face: Face, neighbor: Face, mapping: Mapping) ->
 // have the same corners but join them by different edges. There can't be two, since only a
 // collapsed face looks the same when it's turned or flipped.
 pub fn link(mesh: Grid, face: Face, neighbor: Face) -> Mapping? {
-  claim if result is some(mapping) { corners_agree(mesh, face, neighbor.surface.block, mapping) }
   claim if result is some(mapping) { is_link(mesh, face, neighbor, mapping) }
   claim (result is not none) == face.shape(mesh).has_same_edges(neighbor.shape(mesh))
 

@@ -3,7 +3,7 @@ part proofs/verdicts
 
 import ./cells { Contact }
 import ./grid { Grid, Point }
-import ./indices { Mapping }
+import ./indices { Index, Mapping }
 import ./labels { Labels, Name }
 import ./matching { Census, coincide, is_alone, is_link, is_only_neighbor }
 import ./quads
@@ -144,23 +144,6 @@ pub fn judge(mesh: Grid, census: Census, labeling: Labels, face: Face) -> Verdic
   }
 
   claim (result is :unconnected(:collapsed)) == face.quad(mesh).is_collapsed()
-
-  // A connection never passes through a wall, or leaves out a third face.
-  claim if result is :connected(neighbor, mapping) {
-    matching.corners_agree(mesh, face, neighbor.surface.block, mapping)
-      and census.neighbors(mesh, face) == :one(neighbor)
-      and labeling.of(face) is :unlabeled
-      and labeling.of(neighbor) is :unlabeled
-  }
-
-  // A label never hides another label, or a neighbor unless both are the sides of a thin wall.
-  claim if result is :unconnected(:labeled(name)) {
-    labeling.of(face) is :one(label) and label.name == name and match census.neighbors(mesh, face) {
-      :nobody => true
-      :one(neighbor) => label.is_thin and labeling.of(neighbor) is :one(other) and other.is_thin
-      :several(_, _) => false
-    }
-  }
 
   if face.quad(mesh).is_collapsed() { return :unconnected(:collapsed) }
   marking = labeling.of(face)

@@ -39,6 +39,38 @@ pub proof fn neighbor_has_no_other_verdict(
   if verdict is :connected(_, found) { matching.link_is_unique(mesh, neighbor, face, found, back) }
 }
 
+// A connection never passes through a wall, leaves out a third face or joins points that differ.
+pub proof fn a_connection_hides_nothing(
+  mesh: Grid,
+  labeling: Labels,
+  face: Face,
+  neighbor: Face,
+  mapping: Mapping,
+) {
+  require Verdict.connected(neighbor, mapping).fits(mesh, labeling, face)
+  claim labeling.of(face) is :unlabeled and labeling.of(neighbor) is :unlabeled
+  claim every other: Face { coincide(mesh, face, other) == (other == neighbor) }
+  claim every index: Index {
+    if face.has_corner(index) {
+      mesh.point_at(face.surface.block, index.exact())
+        == mesh.point_at(neighbor.surface.block, mapping.image(index.exact()))
+    }
+  }
+}
+
+// A label never hides another label, or a neighbor unless both are the sides of a thin wall.
+pub proof fn a_label_hides_nothing(mesh: Grid, labeling: Labels, face: Face, name: Name) {
+  require Verdict.unconnected(:labeled(name)).fits(mesh, labeling, face)
+  claim labeling.of(face) is :one(label) and label.name == name
+  claim every other: Face {
+    if coincide(mesh, face, other) {
+      is_only_neighbor(mesh, face, other)
+        and labeling.of(face).is_thin()
+        and labeling.of(other).is_thin()
+    }
+  }
+}
+
 // Air could pass through a face that has an area, no label and no other face on its corners.
 pub proof fn a_hole_is_not_sound(mesh: Grid, labeling: Labels, face: Face) {
   require face.shape(mesh).has_area(), labeling.of(face) is :unlabeled
