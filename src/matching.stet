@@ -190,7 +190,7 @@ pub fn link(mesh: Grid, face: Face, neighbor: Face) -> Mapping? {
   none
 }
 
-pub fn corners_agree(mesh: Grid, face: Face, donor: Int, mapping: Mapping) -> Bool {
+fn corners_agree(mesh: Grid, face: Face, donor: Int, mapping: Mapping) -> Bool {
   claim result == keeps_corners(mesh, face, donor, mapping)
   claim if result {
     every index: Index {

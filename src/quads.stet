@@ -97,6 +97,14 @@ pub spec fn Quad.has_same_edges(self, other: Quad) -> Bool {
   }
 }
 
+// Two faces that have the same corners have the same edges just if they share a diagonal.
+pub fn Quad.shares_diagonal(self, other: Quad) -> Bool {
+  claim if is_permutation(@corners, other.corners) { result == @has_same_edges(other) }
+
+  [a, _, c, _] = @corners
+  any n in 0..4 { other.corners[n] == a and other.corners[(n + 2) % 4] == c }
+}
+
 pub spec fn Quad.has_key(self, key: [Point; 4]) -> Bool {
   is_permutation(key, @corners) and key.is_sorted()
 }

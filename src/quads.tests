@@ -31,3 +31,9 @@ test "a key ignores the corners' order, but not how often each comes" {
   expect Quad { corners: [a, b, c, d] }.key() == Quad { corners: [c, b, a, d] }.key()
   expect Quad { corners: [a, a, b, c] }.key() != Quad { corners: [a, b, b, c] }.key()
 }
+
+test "a face shares a diagonal with itself turned or flipped, but not twisted" {
+  face = Quad { corners: [a, b, c, d] }
+  expect face.shares_diagonal(Quad { corners: each([a, d, c, b], [b, c, d, a], [c, b, a, d]) })
+  expect not face.shares_diagonal(Quad { corners: each([a, b, d, c], [a, c, b, d]) })
+}

@@ -99,7 +99,7 @@ spec fn from_digits(high: ExactVector, low: ExactVector) -> ExactVector {
   high.times(base).plus(low)
 }
 
-fn Vector.digits(self) -> (ShortVector, ShortVector) {
+inline fn Vector.digits(self) -> (ShortVector, ShortVector) {
   claim from_digits(result.0.exact(), result.1.exact()) == @exact()
 
   high = ShortVector { x: Int(@x / base), y: Int(@y / base), z: Int(@z / base) }

@@ -1,10 +1,10 @@
 // Decides what becomes of one outer face.
 part proofs/verdicts
 
-import ./cells { Contact }
+import ./cells { Cell, Contact }
 import ./grid { Grid, Point }
 import ./indices { Index, Mapping }
-import ./labels { Labels, Name }
+import ./labels { Labels, Marking, Name }
 import ./matching { Census, coincide, is_alone, is_link, is_only_neighbor }
 import ./quads
 import ./space { ExactVector }
@@ -155,34 +155,40 @@ pub fn judge(mesh: Grid, census: Census, labeling: Labels, face: Face) -> Verdic
       faulty(:unmatched)
     }
     :several(first, count) => faulty(:crowded(first.surface, count))
-    :one(neighbor) => {
-      other_side = labeling.of(neighbor)
-      if marking is :one(own) and own.is_thin and other_side.is_thin() {
-        if clash(mesh, face, neighbor) is some(fault)
-            and matching.link(mesh, face, neighbor) is not none {
-          return faulty(fault)
-        }
-
-        return :unconnected(:labeled(own.name))
-      }
-
-      if (marking.first() else other_side.first()) is some(either) {
-        return faulty(:label_on_join(either.name, neighbor.surface))
-      }
-
-      mapping = matching.link(mesh, face, neighbor) else return faulty(:twisted(neighbor.surface))
-      if clash(mesh, face, neighbor) is some(fault) { return faulty(fault) }
-      :connected(neighbor, mapping)
-    }
+    :one(neighbor) => judge_pair(mesh, face, marking, neighbor, labeling.of(neighbor))
   }
 }
 
-// Returns none if the two faces' cells lie on opposite sides of the first.
-fn clash(mesh: Grid, face: Face, neighbor: Face) -> Fault? {
-  match face.cell(mesh).contact(neighbor.cell(mesh)) {
+// Judges a face that has one neighbor, and at most one label.
+fn judge_pair(
+  mesh: Grid,
+  face: Face,
+  marking: Marking,
+  neighbor: Face,
+  across: Marking,
+) -> Verdict {
+  is_thin_wall = marking.is_thin() and across.is_thin()
+  if not is_thin_wall and (marking.first() else across.first()) is some(either) {
+    return faulty(:label_on_join(either.name, neighbor.surface))
+  }
+
+  // Cells are only compared across faces whose edges agree, in a thin wall as in a join.
+  (here, there) = (face.cell(mesh), neighbor.cell(mesh))
+  edges_agree = here.face.shares_diagonal(there.face)
+  if edges_agree and clash(here, there, neighbor.surface) is some(fault) { return faulty(fault) }
+  if marking is :one(wall) { return :unconnected(:labeled(wall.name)) }
+  if not edges_agree { return faulty(:twisted(neighbor.surface)) }
+
+  mapping = matching.link(mesh, face, neighbor) else panic("faces whose edges agree have a link")
+  :connected(neighbor, mapping)
+}
+
+// Returns none if the two cells lie on opposite sides of the first's face.
+fn clash(here: Cell, there: Cell, neighbor: Surface) -> Fault? {
+  match here.contact(there) {
     :opposite => none
-    :overlapping => :overlap(neighbor.surface)
-    :flat => :flat_cell(neighbor.surface)
+    :overlapping => :overlap(neighbor)
+    :flat => :flat_cell(neighbor)
   }
 }
 
