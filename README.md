@@ -96,12 +96,7 @@ corners one index step into its block. That one normal has a dot product with ea
 | either is zero | multiply-claimed | `meets block 1 kmax at a flat cell` |
 
 This applies to two faces whose edges agree, and that would otherwise be connected or be a thin
-wall. Blocks may be right- or left-handed. **Cells that overlap without sharing an outer face aren't
-found.**
-
-A grid of 119 million points, with 17 million outer faces, took 23 s and 5.5 GB. Each line of labels
-takes time for each face that it names, even if an earlier line named it too. Four million points
-take 0.7 s as plain numbers, and 1.4 s in the form `1.000000E+01`.
+wall. Blocks may be right- or left-handed.
 
 ## Finding and welding cracks
 
@@ -147,24 +142,60 @@ weld is refused, with a message that names a face, a point, an edge or a block, 
 - a point would move by more than D;
 - a cracked face wouldn't be connected to its partner, as when a label lies on the crack;
 - any other face that's connected, labeled or collapsed would change its kind;
-- an edge would shrink to a point, or turn by a right angle or more; or
+- an edge would be spoiled, by shrinking to a point or turning by a right angle or more; or
 - every outer face of some block would be collapsed.
 
 An **edge** runs between two points of a block that are one index step apart, on its surface or
-inside it. The dot product of its vectors before and after the weld has to be greater than zero,
-exactly. An edge whose ends already coincide stops nothing.
+inside it. It's **spoiled** unless the dot product of its vectors before and after the weld is
+greater than zero, exactly. An edge whose ends already coincide is never spoiled.
 
-**Cracks wider than D aren't found. A weld checks edges but not volumes, so D should still be well
-below the shortest edge.** If D spans a block that's two or more cells thick, its own two sides can
-count as a crack.
+## Limits
 
-**A mesh that's one unit deep may need its depth scaled up before it can be welded,** since its
-cracked faces fit just as well upside down, and that tie refuses the weld.
+**Reading**
 
-While D is smaller than the cells, a million loose faces take 2 s and 0.6 GB, or 3 s to weld. A
-larger D takes time for each pair of loose faces within it: 22 s for that million, at three cells.
-The grid of 119 million points, with 4 million cracked faces, took 29 s and 7.6 GB to search, and
-70 s and 11 GB to weld.
+- A grid that's cut inside its last number, or a label file that's cut after its last side, can be
+  read with no warning.
+
+**Matching**
+
+- Cells that overlap without sharing an outer face aren't found.
+- Periodic boundaries aren't found, since their points don't coincide. They need labels.
+- A triangle counts as four corners with one doubled, so two triangles join only if they double the
+  same corner.
+
+**Cracks and welds**
+
+- Cracks wider than D aren't found.
+- If D spans a block that's two or more cells thick, its own two sides can count as a crack.
+- A sharp trailing edge can count as a crack and stop a weld, unless both of its labels are `thin`.
+- A mesh that's one unit deep may need its depth scaled up before it can be welded, since its
+  cracked faces fit just as well upside down, and that tie refuses the weld.
+- A weld checks edges but not volumes, so D should be well below the shortest edge.
+- A weld that spoils no edge may flatten an unmatched sliver to a line, which is then no fault.
+- A weld can bring labeled faces within D of each other, so run `--gap` on its output.
+
+**Printing**
+
+- The report drops or replaces direction marks in a name, so two different labels can print alike.
+- Exit code 3 is for a report or a grid. If the help can't be written, the code is 101.
+
+## Timings
+
+These are rough, since the same run can vary by half on the shared machine that gave them.
+
+| Grid | Job | Time | Memory |
+|-|-|-|-|
+| 4 million points | a report | 0.5 s | 0.2 GB |
+| the same, in the form `1.000000E+01` | a report | 1.5 s | 0.2 GB |
+| a million loose faces | `--gap`, with D smaller than the cells | 2 s | 0.6 GB |
+| the same | `--weld` | 3 s | 0.6 GB |
+| the same | `--gap`, with D as long as three cells | 90 s | 0.6 GB |
+| 119 million points, with 17 million outer faces | a report | 25 s | 6 GB |
+| the same | `--gap`, finding 5 million cracked faces | 30 s | 9 GB |
+| the same | `--weld` | 100 s | 12 GB |
+
+A large D takes time for each pair of loose faces within it. Each line of labels takes time for each
+face that it names, even if an earlier line named it too.
 
 ## What's proved, checked and tested
 
@@ -186,8 +217,7 @@ A patch is the rectangle of faces in one row, and a faulty face is unmatched or 
   plane overlap, and cells on different sides are opposite. This leaves out a cell that crosses the
   plane or lies flat in it.
 - No join is missed. Two faces that the table above calls connected are in a connection, however
-  their blocks are turned or mirrored. A triangle counts as four corners with one doubled, so two
-  triangles join only if they double the same corner.
+  their blocks are turned or mirrored.
 - The neighbor connects back by the inverse mapping, and by no other. Following a connection there
   and back returns the same indices. A connection takes its patch's indices, and no others, into
   the donor's range.
