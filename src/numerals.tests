@@ -49,7 +49,7 @@ fn shifted(number: Int, places: Int) -> Int? {
   if number % 10 == 0 { shifted(number / 10, places + 1) } else { none }
 }
 
-// A slow model, which takes no word apart. It puts together each one that the ticket allows.
+// A slow model, which takes no word apart. It puts together each word of an accepted form.
 fn allowed_words(digit_characters: Str, size: Int) -> Map<Text, Int?> {
   runs = words_of(digit_characters, size).filter(run => not run.is_empty())
   var mantissas = List<(Text, Int, Int)>(), exponents: List<(Text, Int)> = [("", 0)]
