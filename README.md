@@ -1,8 +1,13 @@
 # gridmatch
 
-Finds how the blocks of a structured mesh join, including reversed axes, partial faces and blocks
-that meet themselves. It prints a connection table, and lists the faces that are labeled, collapsed,
-unmatched or multiply claimed. It can also find cracks between blocks, and weld them shut.
+Aerodynamicists divide the air around a wing into blocks, each a three-dimensional array of points.
+gridmatch finds how those blocks join, including reversed axes, partial faces and blocks that meet
+themselves. It prints a connection table, and shows where the mesh has a hole or claims a face
+twice. It can also find cracks between blocks, and weld them shut.
+
+## Checking a mesh
+
+From the top of this project, build the command, and give it a grid and its boundary labels:
 
     stet build -o tmp/gridmatch
     tmp/gridmatch examples/wing.xyz --labels examples/wing.labels
@@ -30,9 +35,12 @@ unmatched  1      imax  9:9  1:2  2:3  1
 # 58 outer faces: 10 connected, 47 labeled, 0 collapsed, 1 unmatched, 0 multiply-claimed
 ```
 
-It exits with 0 if the mesh is sound, 1 if any face is unmatched (as here), multiply claimed or
-cracked, 2 if an input or a weld is refused, and 3 if the output couldn't be written. If its reader
-goes away, as `| head` does, it ends quietly with 141.
+Here block 1 joins block 2, and meets itself along the wing's wake. The last row is a hole: one face
+of block 1 has neither a neighbor nor a label.
+
+The command exits with 0 if the mesh is sound, 1 if any face is unmatched (as here), multiply
+claimed or cracked, 2 if an input or a weld is refused, and 3 if the output couldn't be written. If
+its reader goes away, as `| head` does, it ends quietly with 141.
 
 ## Input
 
@@ -58,8 +66,8 @@ the sizes, the labels' numbers and `--gap` have no point or exponent.
 
 **Labels** are optional, and have a line each: `NAME BLOCK SIDE [I:I J:J K:K] [thin]`. A side is
 imin, imax, jmin, jmax, kmin or kmax. The ranges are written as in the report, so you can copy them
-from an unmatched row, and without them the label covers the whole side. For a wall with no
-thickness, label both of its sides, and end both lines with `thin`.
+from an unmatched row. They have to enclose at least one face, and without them the label covers the
+whole side. For a wall with no thickness, label both of its sides, and end both lines with `thin`.
 
 A byte-order mark at the start of any line of labels is skipped, so files can be joined with `cat`.
 A name is refused if it has one elsewhere, or has a control character (U+0000 to U+001F, U+007F to
@@ -69,10 +77,11 @@ In both files, `#` starts a comment, and a line ends with LF, CR LF or CR.
 
 ## Output
 
-Blocks and points count from 1, and ranges are of points, so `1:3` spans two faces. Each connection
-has two rows, there and back. The donor's range starts at the point where the patch's does, so it
-may run backward. The transform says which way i, j and k run on in the donor: `+j -i +k` is CGNS's
-(2, -1, 3).
+Each row is a **patch**, which is a rectangle of faces on one side of a block. Blocks and points
+count from 1, and ranges are of points, as in CGNS, so `1:3` spans two faces. Each connection has
+two rows, there and back. The donor's range starts at the point where the patch's does, so it may
+run backward. The transform says which way i, j and k run on in the donor: `+j -i +k` is CGNS's (2,
+-1, 3).
 
 | A face is | if |
 |-|-|
@@ -199,95 +208,63 @@ face that it names, even if an earlier line named it too.
 
 ## What's proved, checked and tested
 
-The proofs cover what the program finds, in every run that finishes, from the grid and the labels as
-they were read. **Writing that out, as the report's rows or as a mended grid, is only tested.**
+In any run that finishes, and for any 64-bit coordinates, you can rely on these:
 
-A patch is the rectangle of faces in one row, and a faulty face is unmatched or multiply claimed.
+- **Every connection is true, and none is missed,** however the blocks are turned or mirrored.
+- **Following a connection there and back returns the same indices.**
+- **Every outer face is accounted for once,** as the kind that the rules above give it.
+- **A mesh with a hole, or with a face that's claimed twice, is never reported as sound.**
+- **`--gap` finds just the cracks that the rules above define,** and changes no face's connection.
+- **A weld that isn't refused closes every cracked face,** moves no point by more than D, breaks no
+  connection and spoils no edge.
 
-**Proved of faces and connections:**
+They're proved of what the program finds, from the grid and the labels as they were read, and some
+rest on the checks below. **Writing that out, as a report or as a mended grid, is only tested.**
 
-- Every patch lies on its block's side, and each of its faces is connected, labeled, collapsed or
-  faulty by the table above, or cracked. That goes for both ends of a connection.
-- Two faces connect only if the mapping takes each corner of one to a corner of the other that has
-  exactly the same coordinates. A step out of one block's indices is a step into the other's.
-- Two faces connect only if their cells lie on opposite sides of them by the rule above, for any
-  64-bit coordinates. The same goes for a thin wall whose edges agree, and the rule gives the same
-  answer from either face.
-- That rule is right for a face that has an area and lies in a plane: two cells on one side of the
-  plane overlap, and cells on different sides are opposite. This leaves out a cell that crosses the
-  plane or lies flat in it.
-- No join is missed. Two faces that the table above calls connected are in a connection, however
-  their blocks are turned or mirrored.
-- The neighbor connects back by the inverse mapping, and by no other. Following a connection there
-  and back returns the same indices. A connection takes its patch's indices, and no others, into
-  the donor's range.
-- A face that has an area is never called collapsed, for any 64-bit coordinates. It's faulty if it
-  has no label and no neighbor, two labels, two neighbors, or a neighbor and a label that isn't
-  thin.
-- Without `--weld`, and unless output is lost, the exit code is 1 if any outer face is faulty or
-  cracked and 0 if none is. If an input is refused, it's 2 and no report is made.
-- A well-formed grid is refused just if every outer face of some block is collapsed. Then the exit
-  code is 2 and nothing goes to standard output, whatever the labels and the options.
-: imax is at its block's last i, and so on.
+### Proved in more detail
 
-**Proved of cracks and welds:**
-
-- A face is in a cracked patch just if it's in a crack by the rules above, however its blocks are
-  turned or mirrored, for any 64-bit coordinates. The patch names the block and side of its faces'
-  partners, and gives their widest gap. A cracked face's partner is cracked too.
-- Two faces of one cell never form a crack, and no other crack is missed.
-- `--gap` doesn't change which faces are connected, or by what mapping.
+- Connected faces have exactly the same four corners, and cells on opposite sides. So do the sides
+  of a thin wall whose edges agree. A step out of one block's indices is a step into its donor's.
+- The rule for a cell's side gives the same answer from either face. It's right for a face that has
+  an area and lies in a plane, unless a cell crosses that plane or lies flat in it.
+- A face that has an area is never called collapsed.
+- Each side is where its name says: imax is at its block's last i, and so on.
+- A cracked patch names its partners' block and side, and gives their widest gap. A cracked face's
+  partner is cracked too.
 - A weld keeps the blocks' sizes, and moves only points that lie at a cracked face's corner.
-- A refused weld prints no grid and exits with 2. Otherwise, unless output is lost, the exit code is
-  1 if the mended grid has a faulty face and 0 if it has none.
+- A refused input or weld exits with 2, and gives no report or grid. Otherwise, unless output is
+  lost, the code is 0 for a sound mesh and 1 for any other. A weld's is its mended grid's.
+- An accepted grid holds exactly the whole numbers that its words spell, where Plot3D's layout puts
+  them. A word counts as a coordinate just if it's in a form above, is whole and fits in 64 bits. A
+  well-formed grid is refused just if it has a wholly collapsed block.
+- Every line of labels is applied as it's written, or the file is refused. A comment hides nothing
+  before its `#`, and nothing after its line.
 
-**Proved of the readers,** once a file has been split into lines and words:
+### Checked before anything is printed
 
-- A grid is accepted only if every word spells a whole number, and the grid holds exactly those
-  numbers, with none left over or made up. A point's coordinates are where Plot3D's layout puts
-  them. The block count and the sizes have no point or exponent.
-- A word counts as a coordinate just if it's in a form above and spells a whole number that fits in
-  64 bits. It's read as exactly that number, however many digits it has. A plain whole number has
-  its usual value.
-- A label's line is accepted only if it names at least one face, and only outer faces of the grid.
-- Every line of labels is applied, with its name, block, side, ranges and `thin` as they're written.
-  A face is unlabeled just if no line names it, and has one label just if all that do agree.
-- A comment hides nothing before its `#`, and nothing after its line.
+These checks are proved to mean what's said here.
 
-**Checked on every run,** before anything is printed. The checks are proved to mean what's said
-here, and a run that failed one would panic, with exit code 101:
+- Every run checks that each outer face is in exactly one patch, and that each point of a connection
+  has the coordinates of the point that it's mapped to. A run that failed this would panic, with
+  exit code 101. The proofs of the exit code, and that no join or crack is missed, rely on it.
+- Every weld is checked for each of the six reasons to refuse it.
 
-- Every outer face is in exactly one patch, counting both ends of each connection. The proofs that
-  no join or crack is missed and of the exit code rely on this check.
-- Every point of each connection, both ways, has the coordinates of the point that it's mapped to.
+### Only tested
 
-**Checked on every weld,** before anything is printed. These are proved to hold of any weld that
-isn't refused:
+- A run finishes: valid input is accepted, and the check on every run passes.
+- The files that are read are the ones named, and splitting them loses no line or word.
+- Respelling a grid's coordinates changes no report, weld or exit code.
+- Byte-order marks are skipped, and the right names and options are refused.
+- The report gives every patch its row, with the right kind, ranges, transform, count and note, and
+  in the right order.
+- A region that's a rectangle is one patch, or two halves if it's folded onto itself, and `--gap`
+  leaves the connections cut into the same rows.
+- A weld puts its points where the rule says, counts them, and is only refused for the reasons
+  above. Its grid reads back the same.
+- The help, the messages and the exit codes for lost output are right, and a long label doesn't fill
+  memory.
 
-- No point moves by more than D.
-- Every cracked face has one best pairing, and is now connected to that partner.
-- Every other face that was connected, labeled or collapsed still is, with the same neighbor and
-  mapping or the same label.
-- No edge whose ends differed is reversed, turned by a right angle or more, or shrunk to a point,
-  for any 64-bit coordinates.
-- Every block has an outer face that isn't collapsed.
-
-**Only tested:**
-
-- That a run finishes: that valid input is accepted, and that the checks above pass.
-- That respelling a grid's coordinates changes no report, weld or exit code.
-- That the files that are read are the ones named, and that splitting them loses no line or word.
-- The help's text, and the message that names a wholly collapsed block.
-- That byte-order marks are skipped, and which names are refused.
-- The report's text: that every patch gets its row, the ranges, transforms and counts, the word for
-  each kind of face, the notes and the order of the rows.
-- That a region that's a rectangle is one patch, or two halves if it's folded onto itself.
-- That `--gap` leaves the connections cut into the same rows, and which options are refused.
-- Where a weld's points go, how many moved, that it's only refused for the reasons above, and its
-  messages.
-- The mended grid's text, and that it reads back the same.
-- The exit codes for lost output, and that a long label doesn't fill memory.
-
-The tests read the report back and compare it face by face with a slow model, on random meshes with
-small and with 64-bit coordinates, and do the same for welds. They also run the built program on
-four million points, both plain and with exponents, and on a million loose faces.
+The tests compare reports and welds with a slow model, on random meshes with small and with 64-bit
+coordinates. Those in src/end_to_end/ run the whole command, and those in test/ run the built
+program on large grids. To check it all, run `stet prove --thorough` and `stet test --thorough
+--scripts`.
